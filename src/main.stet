@@ -1,0 +1,2 @@
+// The driver command. It has no operations yet.
+fn main() -> u8 { 0 }
