@@ -1,0 +1,58 @@
+fn word(text: Str) -> Query { :phrase([text]) }
+
+fn nested(levels: Size) -> Text { "{"(".repeat(levels)}a{")".repeat(levels)}" }
+
+test "NOT binds tighter than AND, and AND tighter than OR" {
+  expect parse(each("a OR NOT b c", "a OR NOT b AND c", " a OR((NOT b)c) "))
+    == :any_of([word("a"), :all_of([:negation(word("b")), word("c")])])
+}
+
+test "a run or a quotation is a phrase, split into words" {
+  expect parse(each("covid-19", `"COVID 19"`, `"(covid) 19"`, "covid\t19"))
+    == :phrase(["covid", "19"])
+  expect parse(`a"b"c`) == :all_of([word("a"), word("b"), word("c")])
+}
+
+test "operators are only known by their exact spelling, outside quotes" {
+  expect parse(each("and", `"AND"`, "AND,")) == word("and")
+  expect parse("near/1") == :phrase(["near", "1"])
+  expect parse("Verdict:true") == :phrase(["verdict", "true"])
+  expect parse("verdict:true") == :verdict(:is_true)
+}
+
+test "proximity joins two phrases, and binds tighter than NOT" {
+  expect parse(`"a b" BEFORE/0 c`)
+    == :near(["a", "b"], Proximity { max_gap: 0, is_ordered: true }, ["c"])
+  expect parse("NOT a NEAR/1000 b")
+    == :negation(:near(["a"], Proximity { max_gap: 1000, is_ordered: false }, ["b"]))
+}
+
+test "a bad token is an error" {
+  expect parse(each(`""`, `a "b`, "a -", "verdict:", "verdict:TRUE")) fails BadQuery {}
+  expect parse(
+    "a {each("NEAR", "BEFORE")}/{each("", "01", "1001", "-1", "1x")} b"
+  ) fails BadQuery {}
+}
+
+test "the whole query has to fit the grammar" {
+  expect parse(
+    each(" ", "()", "(a", "a)", "a AND", "AND a", "a OR", "a AND OR b", "a AND AND b", "NOT")
+  ) fails BadQuery {}
+  expect parse(
+    each(
+      "a NEAR/1 b NEAR/1 c",
+      "(a) NEAR/1 b",
+      "a NEAR/1 (b)",
+      "a NEAR/1 NOT b",
+      "a NEAR/1",
+      "verdict:true NEAR/1 a",
+    )
+  ) fails BadQuery {}
+}
+
+test "parentheses nest to 100, and NOT chains have no limit" {
+  expect parse(nested(100)) == word("a")
+  expect parse(nested(each(101, 30_000))) fails BadQuery {}
+  expect parse("NOT ".repeat(16_000) + "a") == word("a")
+  expect parse("NOT ".repeat(16_001) + "a") == :negation(word("a"))
+}
