@@ -1,0 +1,106 @@
+// An immutable group of claims with the positions of their words, and its file format.
+import bitset { BitSet }
+import crc
+import ./claims { Claim, Verdict }
+import ./decimals
+import ./positions { Position }
+import ./words
+
+const header = "segment 1\n"
+
+pub data Document { number: Int, content: Claim }
+
+// Every occurrence of one word, by row and then by position. A row is an index into a segment's
+// documents, and is repeated for each of its positions.
+pub type Postings {
+  pub readonly rows: List<Size> = [],
+  pub readonly positions: List<Position> = [],
+}
+
+pub type Segment {
+  pub readonly documents: List<Document>,
+  pub readonly postings: Map<Text, Postings>,
+  rows_by_verdict: [BitSet; 4],
+}
+
+// Indexes documents, which have to be in ascending order of number.
+pub fn Segment.new(take documents: List<Document>) -> Segment {
+  require is_ascending(documents)
+
+  var postings = Map<Text, Postings>(), rows_by_verdict = [BitSet(), BitSet(), BitSet(), BitSet()]
+  for row, document in documents {
+    rows_by_verdict[Int(document.content.verdict)].add(row)
+    var position = 0
+    words.each_word(document.content.text, word => {
+      edit entry = postings.get_or_insert(word, Postings {})
+      entry.rows.push(row)
+      entry.positions.push(Position(position))
+      position += 1
+    })
+  }
+
+  Segment { documents, postings, rows_by_verdict }
+}
+
+fn is_ascending(documents: [Document]) -> Bool {
+  every row in 1..documents.size { documents[row - 1].number < documents[row].number }
+}
+
+pub fn Segment.document_numbers(self) -> List<Int> { @documents.map(document => document.number) }
+
+pub fn Segment.rows_with(self, verdict: Verdict) -> read BitSet { @rows_by_verdict[Int(verdict)] }
+
+pub fn Postings.positions_in(self, row: Size) -> [Position] {
+  start = @rows.partition_point(other => other < row)
+  @positions[start..@rows.partition_point(other => other <= row)]
+}
+
+// Returns the contents of the segment's file.
+pub fn Segment.encode(self) -> Text {
+  var file: Text = header
+  for document in @documents {
+    file.add("D {document.number} {document.content.fields()}\n")
+  }
+
+  for word in @postings.keys().sorted() {
+    file.add("T {word}")
+    entry = @postings[word]
+    for at, row in entry.rows {
+      if at > 0 and entry.rows[at - 1] == row {
+        file.add(",{entry.positions[at]}")
+      } else {
+        file.add(" {@documents[row].number}:{entry.positions[at]}")
+      }
+    }
+
+    file.push('\n')
+  }
+
+  checksum = crc.crc32(0, file)
+  file.add("E {checksum.hex(8)}\n")
+  file
+}
+
+// Reads a segment's file, or returns none if it isn't well formed. The `D` lines decide every other
+// byte, so this indexes them afresh and compares. That checks the CRC, and also that the word lists
+// agree with the texts.
+pub fn Segment.decode(file: [u8]) -> Segment? {
+  claim if result is some(segment) { segment.encode().bytes == file }
+
+  var rest = try (try file.utf8()).strip_prefix(header), documents = List<Document>()
+  while rest.strip_prefix("D ") is some(fields) {
+    (line, some(after)) = fields.cut('\n') else return none
+    documents.push(try parse_document(line))
+    rest = after
+  }
+
+  if not is_ascending(documents) { return none }
+  segment = Segment(documents)
+  if segment.encode().bytes == file { segment } else { none }
+}
+
+// Reads `DOC ID VERDICT TEXT`.
+fn parse_document(line: Str) -> Document? {
+  (number, some(fields)) = line.cut(' ') else return none
+  Document { number: try decimals.parse_positive(number), content: try Claim.parse(fields) }
+}
