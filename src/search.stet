@@ -18,10 +18,10 @@ fn select(segment: Segment, query: Query, take among: BitSet) -> BitSet {
     :all_of(parts) => for part in parts { among = select(segment, part, among) }
     :any_of(parts) => {
       var undecided = copy among
-      for part in parts { undecided.remove_all(select(segment, part, undecided)) }
+      for part in parts { undecided.remove_all(select(segment, part, copy undecided)) }
       among.remove_all(undecided)
     }
-    :negation(inner) => among.remove_all(select(segment, inner, among))
+    :negation(inner) => among.remove_all(select(segment, inner, copy among))
     :verdict(verdict) => among.retain_all(segment.rows_with(verdict))
     :phrase(phrase) => among = select_phrase(segment, phrase, among)
     :near(left, proximity, right) => among = select_near(segment, left, proximity, right, among)

@@ -1,0 +1,202 @@
+// The state of R1, as numbers alone: which documents each live segment holds, and which are dead.
+
+pub type Number = Int where it >= 0
+
+// The highest number of each kind that has been used, or 0. The spec counts by the next number, but
+// that wouldn't fit in an Int once 2^63-1 has been used.
+pub data Counters { commit: Number = 0, document: Number = 0, segment: Number = 0 }
+
+pub type Layout {
+  pub readonly used: Counters = Counters {},
+  pub readonly segments: Map<Int, List<Int>> = Map(),
+  pub readonly dead: Set<Int> = Set(),
+}
+  // No document is in two segments.
+  claim shares_no_document(@segments)
+  // A number that's above the counters is fresh.
+  claim is_within(@segments, @used)
+
+pub spec fn shares_no_document(segments: Map<Int, List<Int>>) -> Bool {
+  every a, in_a in segments {
+    every b, in_b in segments {
+      every document in in_a { a == b or not in_b.has(document) }
+    }
+  }
+}
+
+pub spec fn is_within(segments: Map<Int, List<Int>>, used: Counters) -> Bool {
+  every number, documents in segments {
+    number <= used.segment and every document in documents { document <= used.document }
+  }
+}
+
+pub spec fn Layout.is_visible(self, document: Int) -> Bool {
+  not @dead.has(document) and any _, documents in @segments { documents.has(document) }
+}
+
+// Returns none unless the numbers agree with each other, as R16 asks.
+pub fn Layout.checked(
+  used: Counters,
+  take segments: Map<Int, List<Int>>,
+  take dead: Set<Int>,
+) -> Layout? {
+  var stored = Set<Int>()
+  for number, documents in segments {
+    invariant every a, in_a in segments {
+      _rest.has(a) or every document in in_a {
+        stored.has(document)
+          and every b, in_b in segments { _rest.has(b) or a == b or not in_b.has(document) }
+      }
+    }
+
+    if number > used.segment { return none }
+    if documents.any(document => document > used.document or stored.has(document)) { return none }
+    stored.extend(documents)
+  }
+
+  if stored.has_all(dead) { Layout { used, segments, dead } } else { none }
+}
+
+// Says whether there are enough numbers left for a commit that adds this many claims.
+pub fn Counters.can_commit(self, added: Size) -> Bool {
+  @commit < Int.max_value()
+    and (added == 0 or (@segment < Int.max_value() and @document <= Int.max_value() - added))
+}
+
+// Puts the next `added` documents in the next segment, and makes the retracted ones dead (R4).
+pub fn Layout.commit(edit self, added: Size, retracted: [Int]) {
+  require @used.can_commit(added)
+
+  // Of the documents that were there, it hides the retracted ones, and changes no other.
+  claim every document: Int {
+    if document <= old @used.document {
+      @is_visible(document) == ((old self).is_visible(document) and not retracted.has(document))
+    }
+  }
+
+  @used.commit += 1
+  @dead.extend(retracted)
+  if added == 0 { return }
+
+  @segments[@used.segment + 1] = List.filled_by(added, at => @used.document + 1 + at)
+  @used.segment += 1
+  @used.document += added
+}
+
+// Replaces the `inputs` by one segment that has their documents except the `purged` ones, which
+// leave the dead set (P1). If no document is left there's no new segment, and then `output` may be
+// none. Returns false if it refuses.
+pub fn Layout.install_merge(edit self, inputs: [Int], purged: Set<Int>, output: Int?) -> Bool {
+  require if output is some(number) { number > @used.segment }
+  claim if output is not none { result == (old self).is_valid_merge(inputs, purged) }
+  claim if not result { identical(self, old self) }
+
+  // No claim is lost, and none that was withdrawn comes back.
+  claim every document: Int { @is_visible(document) == (old self).is_visible(document) }
+  claim if result {
+    every document: Int {
+      @dead.has(document) == ((old @dead).has(document) and not purged.has(document))
+    }
+  }
+
+  claim if result {
+    every number: Int {
+      if inputs.has(number) {
+        not @segments.has(number)
+      } else {
+        output == number or @segments.get(number) == (old @segments).get(number)
+      }
+    }
+  }
+
+  kept = @kept_by_merge(inputs, purged) else return false
+  if output is none and not kept.is_empty() { return false }
+
+  remove_segments(edit @segments, inputs)
+  @dead.remove_all(purged)
+  if output is some(number) and not kept.is_empty() {
+    @segments[number] = kept
+    @used.segment = number
+  }
+
+  true
+}
+
+fn remove_segments(edit segments: Map<Int, List<Int>>, numbers: [Int]) {
+  claim every number: Int {
+    segments.get(number) == if numbers.has(number) { none } else { (old segments).get(number) }
+  }
+
+  for at, removed in numbers {
+    invariant every number: Int {
+      segments.get(number)
+        == if numbers[..at].has(number) { none } else { (old segments).get(number) }
+    }
+
+    segments.swap_remove(removed)
+  }
+}
+
+pub spec fn Layout.is_valid_merge(self, inputs: [Int], purged: Set<Int>) -> Bool {
+  inputs.size > 0
+    and are_distinct(inputs)
+    and (every input in inputs { @segments.has(input) })
+    and every document in purged { @dead.has(document) and @is_in(inputs, document) }
+}
+
+pub spec fn Layout.is_in(self, inputs: [Int], document: Int) -> Bool {
+  any input in inputs {
+    @segments.get(input) is some(documents) and documents.has(document)
+  }
+}
+
+// Returns the documents that a merge would keep, in ascending order, or none if it isn't valid.
+pub fn Layout.kept_by_merge(self, inputs: [Int], purged: Set<Int>) -> List<Int>? {
+  claim (result is not none) == @is_valid_merge(inputs, purged)
+  claim if result is some(kept) {
+    every document: Int {
+      kept.has(document) == (@is_in(inputs, document) and not purged.has(document))
+    }
+  }
+
+  if inputs.is_empty() or has_repeat(inputs) { return none }
+  if not inputs.all(input => @segments.has(input)) { return none }
+
+  stored = @documents_in(inputs)
+  if not (@dead.has_all(purged) and stored.has_all(purged)) { return none }
+  stored.difference(purged).keys().sorted()
+}
+
+fn Layout.documents_in(self, inputs: [Int]) -> Set<Int> {
+  require inputs.all(input => @segments.has(input))
+  claim every document: Int { result.has(document) == @is_in(inputs, document) }
+
+  var stored = Set<Int>()
+  for at, input in inputs {
+    invariant every document: Int { stored.has(document) == @is_in(inputs[..at], document) }
+
+    stored.extend(@segments[input])
+  }
+
+  stored
+}
+
+pub spec fn are_distinct(numbers: [Int]) -> Bool {
+  every i in 0..numbers.size {
+    every j in 0..i { numbers[i] != numbers[j] }
+  }
+}
+
+pub fn has_repeat(numbers: [Int]) -> Bool {
+  claim result == not are_distinct(numbers)
+
+  var seen = Set<Int>()
+  for at, number in numbers {
+    invariant are_distinct(numbers[..at])
+    invariant every other: Int { seen.has(other) == numbers[..at].has(other) }
+
+    if not seen.add(number) { return true }
+  }
+
+  false
+}
