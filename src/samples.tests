@@ -1,4 +1,5 @@
 // Helpers that several modules' tests use.
+import crc
 import ./claims { Claim }
 import ./segment { Document, Segment }
 
@@ -11,4 +12,9 @@ pub fn segment_of(first: Int, lines: [Str]) -> Segment {
     number: first + at,
     content: claim_of(lines[at]),
   }))
+}
+
+// Returns a journal that has these payloads, each with its right CRC.
+pub fn journal_of(payloads: [Str]) -> Text {
+  payloads.map(payload => "{crc.crc32(0, payload).hex(8)} {payload}\n").join("")
 }

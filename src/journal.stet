@@ -1,0 +1,146 @@
+// The journal's records: how they're written, and how they're replayed (R16).
+import crc
+import ./decimals
+import ./layout { Counters, Number }
+
+pub data Commit { number: Int, segment: Int?, count: Number, dead: List<Int> }
+pub data Merge { output: Int?, inputs: List<Int>, purged: List<Int> }
+pub data Snapshot { used: Counters, segments: List<Int>, dead: List<Int> }
+
+pub type Record = commit(Commit) | merge(Merge) | snapshot(Snapshot)
+
+// Returns the record as it goes in the journal, with its CRC and its LF. Its lists may be in any
+// order.
+pub fn Record.line(self) -> Text {
+  payload = match self {
+    :commit(Commit { number, segment, count, dead }) =>
+      "C {number} {optional_text(segment)} {count} {list_text(dead)}"
+    :merge(Merge { output, inputs, purged }) =>
+      "M {optional_text(output)} {list_text(inputs)} {list_text(purged)}"
+    :snapshot(Snapshot { used, segments, dead }) => {
+      next = "{u64(used.document) + 1} {u64(used.segment) + 1}"
+      "S {used.commit} {next} {list_text(segments)} {list_text(dead)}"
+    }
+  }
+
+  "{checksum(payload)} {payload}\n"
+}
+
+fn checksum(payload: Str) -> Text { crc.crc32(0, payload).hex(8) }
+
+fn optional_text(number: Int?) -> Text {
+  if number is some(n) { "{n}" } else { "-" }
+}
+
+fn list_text(numbers: [Int]) -> Text {
+  if numbers.is_empty() { "-" } else { numbers.sorted().map(n => "{n}").join(",") }
+}
+
+// What a journal's complete records add up to. `size` is where they end, and any torn bytes begin.
+pub data Replay {
+  used: Counters = Counters {},
+  segments: Set<Int> = Set(),
+  dead: Set<Int> = Set(),
+  size: Size = 0,
+}
+
+pub data Damaged {}
+
+pub fn replay(journal: [u8]) -> Replay {
+  var state = Replay {}
+  while journal[state.size..].cut('\n') is (line, some(_)) {
+    match parse_line(line) {
+      :commit(commit) => state.apply_commit(commit)
+      :merge(merge) => state.apply_merge(merge)
+      :snapshot(Snapshot { used, segments, dead }) => {
+        if state.size > 0 { fail Damaged {} }
+        state = Replay { used, segments: Set.of(segments), dead: Set.of(dead) }
+      }
+    }
+
+    state.size += line.size + 1
+  }
+
+  state
+}
+
+fn Replay.apply_commit(edit self, commit: Commit) {
+  if @used.commit.checked_add(1) != commit.number { fail Damaged {} }
+  if (commit.segment is none) != (commit.count == 0) { fail Damaged {} }
+
+  @used.commit += 1
+  @used.document = @used.document.checked_add(commit.count) else fail Damaged {}
+  if commit.segment is some(number) { @add_segment(number) }
+  @dead.extend(commit.dead)
+}
+
+fn Replay.apply_merge(edit self, merge: Merge) {
+  if merge.inputs.is_empty() { fail Damaged {} }
+  for input in merge.inputs {
+    if not @segments.swap_remove(input) { fail Damaged {} }
+  }
+
+  for document in merge.purged {
+    if not @dead.swap_remove(document) { fail Damaged {} }
+  }
+
+  if merge.output is some(number) { @add_segment(number) }
+}
+
+fn Replay.add_segment(edit self, number: Int) {
+  if @used.segment.checked_add(1) != number { fail Damaged {} }
+  @used.segment += 1
+  @segments.add(number)
+}
+
+fn parse_line(line: [u8]) -> Record {
+  text = line.utf8() else fail Damaged {}
+  (stated, some(payload)) = text.cut(' ') else fail Damaged {}
+  if stated != checksum(payload) { fail Damaged {} }
+
+  match payload.split(' ').list() {
+    ["C", number, segment, count, dead] => :commit(Commit {
+      number: parse_positive(number),
+      segment: parse_optional(segment),
+      count: parse_number(count),
+      dead: parse_list(dead),
+    })
+    ["M", output, inputs, purged] => :merge(Merge {
+      output: parse_optional(output),
+      inputs: parse_list(inputs),
+      purged: parse_list(purged),
+    })
+    ["S", commit, next_document, next_segment, segments, dead] => :snapshot(Snapshot {
+      used: Counters {
+        commit: parse_number(commit),
+        document: number_before(next_document),
+        segment: number_before(next_segment),
+      },
+      segments: parse_list(segments),
+      dead: parse_list(dead),
+    })
+    else => fail Damaged {}
+  }
+}
+
+fn parse_number(field: Str) -> Number { decimals.parse(field) else fail Damaged {} }
+
+fn parse_positive(field: Str) -> Int { decimals.parse_positive(field) else fail Damaged {} }
+
+fn parse_optional(field: Str) -> Int? {
+  if field == "-" { none } else { parse_positive(field) }
+}
+
+// Reads a next number, which is 2^63 once the last one has been used.
+fn number_before(field: Str) -> Number {
+  if not decimals.is_positive(field) { fail Damaged {} }
+  next = field.to_u64() else fail Damaged {}
+  Int.of(next - 1) else fail Damaged {}
+}
+
+fn parse_list(field: Str) -> List<Int> {
+  if field == "-" { return [] }
+  numbers = field.split(',').map(parse_positive)
+  if any at in 1..numbers.size { numbers[at - 1] >= numbers[at] } { fail Damaged {} }
+  numbers
+}

@@ -1,0 +1,80 @@
+import ./samples { journal_of }
+
+fn sample() -> Text {
+  journal_of(["C 1 1 2 -", "C 2 2 1 1", "C 3 - 0 2", "M 3 1,2 1"])
+}
+
+expect checksum("123456789") == "cbf43926"
+
+test "records have the spec's form, with their lists in order" {
+  expect Record.commit(Commit { number: 3, segment: none, count: 0, dead: [10, 9] }).line()
+    == journal_of(["C 3 - 0 9,10"])
+  expect Record.merge(Merge { output: 3, inputs: [2, 1], purged: [] }).line()
+    == journal_of(["M 3 1,2 -"])
+  expect Record.snapshot(Snapshot { used: Counters {}, segments: [], dead: [] }).line()
+    == journal_of(["S 0 1 1 - -"])
+}
+
+test "a journal is replayed, and what follows its last LF is ignored" {
+  whole = journal_of(["C 4 - 0 3"])
+  not_utf8: [u8; 2] = [0xff, 0]
+  torn = each(whole.bytes[..0], whole.bytes[..11], whole.trim_end().bytes, not_utf8[..])
+  expect replay(concat([sample(), torn])) == Replay {
+    used: Counters { commit: 3, document: 3, segment: 3 },
+    segments: Set.of([3]),
+    dead: Set.of([2]),
+    size: sample().size,
+  }
+}
+
+test "a snapshot of any counters reads back" (used: Counters) {
+  expect replay(Record.snapshot(Snapshot { used, segments: [], dead: [] }).line()).used == used
+}
+
+test "records may follow a snapshot" {
+  state = replay(journal_of(["S 7 20 5 2,4 11", "C 8 5 3 12", "M - 2 11"]))
+  expect state.used == Counters { commit: 8, document: 22, segment: 5 }
+  expect state.segments == Set.of([4, 5]) and state.dead == Set.of([12])
+}
+
+test "a wrong CRC is damage, even in the last record" {
+  for at in 0..sample().size - 1 {
+    var journal = copy sample().bytes
+    journal[at] ^= 0x20
+    expect replay(journal) fails Damaged {}
+  }
+}
+
+test "a record that has the wrong form is damage" {
+  payload = each(
+    "",
+    "X 1",
+    "C 1 1 1",
+    "C 1 1 1 - ",
+    "C 01 1 1 -",
+    "C 1 - 1 -",
+    "C 1 1 0 -",
+    "C 1 1 3 2,1",
+    "C 1 1 3 1,1",
+    "C 1 1 3 0",
+    "C 1 1 3 1,",
+    "S 0 0 1 - -",
+    "S 0 1 9223372036854775809 - -",
+  )
+  expect replay(journal_of([payload])) fails Damaged {}
+}
+
+test "a record that doesn't follow from the earlier ones is damage" {
+  payload = each(
+    "C 3 - 0 3",
+    "C 5 - 0 3",
+    "C 4 5 1 -",
+    "C 4 4 9223372036854775807 -",
+    "M 4 1 -",
+    "M 4 - -",
+    "M 4 3 1",
+    "M 3 3 -",
+    "S 3 4 4 3 2",
+  )
+  expect replay(sample() + journal_of([payload])) fails Damaged {}
+}
