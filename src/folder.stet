@@ -1,0 +1,163 @@
+// The files of an index, and the order in which they're written so that a kill loses nothing.
+import file_details
+import io
+import system { Disk }
+import ./catalog { Catalog, CommitPlan }
+import ./claims
+import ./decimals
+import ./journal
+import ./segment { Segment }
+
+const new_folder_mode = 0x1ff  // less the umask
+
+// Why a folder can't be opened. No file has been changed.
+pub type Damage = missing_journal | damaged_journal | missing_segment(Int) | damaged_segment(Int)
+
+pub fn Damage.message(self) -> Text {
+  match self {
+    :missing_journal => "missing journal"
+    :damaged_journal => "damaged journal"
+    :missing_segment(number) => "missing {segment_name(number)}"
+    :damaged_segment(number) => "damaged {segment_name(number)}"
+  }
+}
+
+// A change takes the journal out, and only puts it back if it succeeds. After a failure the disk
+// may be ahead of memory, so no other change may be made until the folder is opened again.
+pub type Folder { path: Path, journal: io.File? }
+
+fn segment_name(number: Int) -> Text { "seg-{number}" }
+
+fn is_segment_name(name: Str) -> Bool {
+  name.strip_prefix("seg-") is some(number) and decimals.is_positive(number)
+}
+
+fn is_temporary_name(name: Str) -> Bool {
+  stem = name.strip_suffix(".tmp") else return false
+  stem is "commit" | "journal"
+    or (stem.strip_prefix("merge-") is some(merge) and claims.is_name(merge))
+}
+
+// Opens the folder, which is made if it's absent, and recovers from any kill (R16, R17).
+pub fn open(path: Path) -> (Folder, Catalog) {
+  // Nothing is cut or deleted until every check has passed.
+  claim before repair(_, _, _, _) { load returned _ }
+  claim never uses files except [files.read, file_details.make_folder, repair]
+
+  file_details.make_folder(
+    path,
+    new_folder_mode,
+    durable: false,
+  ) catch io.Error { reason: :exists, .. } {}
+  names = io.list(path).filter(entry => entry.stat.kind is not :folder).map(entry => entry.name)
+  (catalog, journal_size) = load(path, names)
+  (repair(path, names, catalog, journal_size), catalog)
+}
+
+// Returns the committed state, and the size of the journal's complete records.
+fn load(path: Path, names: [Text]) -> (Catalog, Size) uses files.read {
+  records = io.read("{path}/journal") catch io.Error { reason: :missing, .. } {
+    if names.any(name => is_segment_name(name)) { fail Damage.missing_journal }
+    []
+  }
+
+  state = journal.replay(records) catch _ { fail Damage.damaged_journal }
+  var segments = Map<Int, Frozen<Segment>>()
+  for number in state.segments.keys().sorted() {
+    file = io.read("{path}/{segment_name(number)}") catch io.Error { reason: :missing, .. } {
+      fail Damage.missing_segment(number)
+    }
+
+    segments[number] = Frozen.of(Segment.decode(file) else fail Damage.damaged_segment(number))
+  }
+
+  (Catalog.checked(state.used, segments, state.dead) else fail Damage.damaged_journal, state.size)
+}
+
+// Cuts a torn record off the journal, and deletes what unfinished work left behind.
+fn repair(path: Path, names: [Text], catalog: Catalog, journal_size: Size) -> Folder {
+  // A killed run may have left the folder's name, the journal's name or a record unflushed. They
+  // are flushed here, before a file is deleted or a reply is given on the strength of them.
+  io.sync_parent(path)
+  file = io.open_to_write("{path}/journal")
+  if file.size() > journal_size { file.resize(journal_size) }
+  file.sync()
+
+  live = Set.of(catalog.layout.segments.keys().map(segment_name))
+  for name in names {
+    if is_temporary_name(name) or (is_segment_name(name) and not live.has(name)) {
+      io.remove("{path}/{name}", durable: false)
+    }
+  }
+
+  Folder { path, journal: file }
+}
+
+// Writes a commit (R6).
+pub fn Folder.commit(edit self, plan: CommitPlan) {
+  claim before append(_, _) {
+    plan.record.segment is none or (write_flushed returned _ and Folder.rename_flushed returned _)
+  }
+
+  claim if succeeds { append returned _ }
+
+  file = @take_journal()
+  if plan.record.segment is some(number) {
+    write_flushed("{@path}/commit.tmp", plan.segment.encode())
+    @rename_flushed("commit.tmp", segment_name(number))
+  }
+
+  append(file, :commit(plan.record))
+  @journal = file
+}
+
+// Replaces the journal by one record (R10).
+pub fn Folder.checkpoint(edit self, take snapshot: journal.Snapshot) {
+  _ = @take_journal()
+  write_flushed("{@path}/journal.tmp", journal.Record.snapshot(snapshot).line())
+  @rename_flushed("journal.tmp", "journal")
+  @journal = io.open_to_write("{@path}/journal", create: false)
+}
+
+fn Folder.take_journal(edit self) -> io.File {
+  @journal.take() else fail io.error("{@path}/journal", :closed)
+}
+
+// The folder is flushed, so that no record can outlast the name of the segment that it refers to.
+fn Folder.rename_flushed(self, from: Str, to: Str) {
+  claim before io.sync(_) { io.rename returned _ }
+  claim if succeeds { io.sync returned _ }
+
+  io.rename("{@path}/{from}", "{@path}/{to}", durable: false)
+  io.sync(@path)
+}
+
+fn write_flushed(path: Path, contents: [u8]) {
+  claim before io.File.sync(_) { io.File.add returned _ }
+  claim if succeeds { io.File.sync returned _ }
+
+  file = io.create_new(path, replacing: none)
+  {
+    file.add(contents)
+    file.sync()
+  } catch e {
+    // The first failure is the one to report, and the next opening deletes what this can't.
+    io.remove(path, durable: false) catch _ {}
+    fail e
+  }
+}
+
+fn append(file: io.File, record: journal.Record) {
+  claim before io.File.sync(_) { io.File.add returned _ }
+  claim if succeeds { io.File.sync returned _ }
+
+  end = file.size()
+  {
+    file.add(record.line())
+    file.sync()
+  } catch e {
+    // The record is cut off if possible. `resize` would refuse, after a failed flush.
+    _ = Disk.truncate_and_reopen(file.handle, end)
+    fail e
+  }
+}

@@ -1,0 +1,98 @@
+import system { FakeDisk }
+import ./samples { claim_of, journal_of, segment_of }
+
+with Fs, Disk, FileInfo, FileControl = FakeDisk.new()
+
+fn put(name: Str, contents: [u8]) { Fs.files["db/{name}"] = copy contents }
+
+fn contents_of(name: Str) -> Text { io.read_text("db/{name}") }
+
+fn put_segment(number: Int, first: Int, lines: [Str]) {
+  put(segment_name(number), segment_of(first, lines).encode())
+}
+
+// A sound folder, with a torn record and leftovers that opening should clear away.
+fn put_sample() {
+  put("journal", journal_of(["C 1 1 2 -"]) + "1234abcd C 2")
+  put_segment(1, 1, ["a true x", "b false y"])
+  for name in ["seg-2", "seg-99999999999999999999", "commit.tmp", "journal.tmp", "merge-m-1.tmp"] {
+    put(name, "junk")
+  }
+}
+
+fn expect_refusal(message: Str) {
+  before = copy Fs.files
+  refusal = {
+    _ = open("db")
+    "none"
+  } catch Damage(damage) {
+    damage.message()
+  }
+
+  expect refusal == message
+  expect Fs.files == before
+}
+
+test "a new folder gets an empty journal, but its parent has to exist" {
+  _ = open("db")
+  expect io.list_names("db") == ["journal"] and contents_of("journal") == ""
+  expect open("no/db") fails io.Error { reason: :missing, .. }
+}
+
+test "opening cuts torn bytes and deletes leftovers, but no other file" {
+  put_sample()
+  others = ["merge-M.tmp", "merge-.tmp", "notes.tmp", "seg-0", "seg-01", "seg-x", "seg-7/inside"]
+  for name in others { put(name, "mine") }
+  expect open("db").1.has("b")
+  expect contents_of("journal") == journal_of(["C 1 1 2 -"])
+  expect Fs.files.size == 2 + others.size
+    and others.all(name => Fs.files["db/{name}"] == "mine".bytes)
+}
+
+test "a missing file is reported, and nothing is changed" {
+  put_sample()
+  name = each("journal", "seg-1")
+  Fs.files.swap_remove("db/{name}")
+  expect_refusal("missing {name}")
+}
+
+test "a damaged file is reported, and nothing is changed" {
+  put_sample()
+  name = each("journal", "seg-1")
+  put(name, "zzzz\n")
+  expect_refusal("damaged {name}")
+}
+
+test "files that disagree are blamed on the journal" {
+  put_sample()
+  put_segment(2, 2, ["c true z"])
+  put_segment(3, 3, ["a true z"])
+  put("journal", journal_of([
+    each("S 1 2 9 1 -", "S 1 9 9 1,2 -", "S 1 9 9 1 3", "S 1 9 9 1,3 -", "S 1 9 1 1 -"),
+  ]))
+  expect_refusal("damaged journal")
+}
+
+test "a commit and a checkpoint leave the spec's files" {
+  var (folder, catalog) = open("db")
+  plan = catalog.plan_commit([claim_of("a true x")], [])
+  folder.commit(plan)
+  catalog.apply_commit(plan)
+  expect contents_of("journal") == journal_of(["C 1 1 1 -"])
+  expect contents_of("seg-1") == segment_of(1, ["a true x"]).encode()
+
+  folder.checkpoint(catalog.snapshot())
+  folder.commit(catalog.plan_commit([], ["a"]))
+  expect contents_of("journal") == journal_of(["S 1 2 2 1 -", "C 2 - 0 1"])
+  expect io.list_names("db") == ["journal", "seg-1"]
+}
+
+test "a record that can't be flushed is cut off, and no change may follow it" {
+  put_sample()
+  var (folder, catalog) = open("db")
+  plan = catalog.plan_commit([], ["a"])
+  Disk.failing_syncs = 1
+  expect folder.commit(plan) fails io.Error { .. }
+  expect folder.commit(plan) fails io.Error { reason: :closed, .. }
+  expect contents_of("journal") == journal_of(["C 1 1 2 -"])
+}
