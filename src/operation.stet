@@ -1,0 +1,62 @@
+// Reads a line of the driver's input. The checks are made in the order of the spec's Failures.
+import ./claims { Claim, Name }
+import ./lines
+import ./query { Query }
+
+const max_query_bytes = 65_536
+
+pub type Operation =
+  | add(Claim)
+  | retract(Name)
+  | revise(Claim)
+  | commit
+  | rollback
+  | search(Query)
+  | show(Name)
+  | segments
+  | checkpoint
+
+// Each case's name is the word in its reply.
+pub type BadLine = long | syntax | operation | missing | query
+
+pub fn parse(line: [u8]) -> Operation {
+  if line.size > lines.max_line_bytes { fail BadLine.long }
+  (verb, rest) = (line.utf8() else fail BadLine.syntax).cut(' ')
+  match verb {
+    "add" => :add(parse_claim(rest))
+    "retract" => :retract(parse_name(rest))
+    "revise" => :revise(parse_claim(rest))
+    "commit" => without_fields(:commit, rest)
+    "rollback" => without_fields(:rollback, rest)
+    "search" => :search(parse_query(rest))
+    "show" => :show(parse_name(rest))
+    "segments" => without_fields(:segments, rest)
+    "checkpoint" => without_fields(:checkpoint, rest)
+    else => fail BadLine.operation
+  }
+}
+
+// `rest` is what follows a space, or none if the line ended with no space.
+fn required(rest: Str?) -> Str {
+  if rest is some(text) and not text.is_empty() { text } else { fail BadLine.missing }
+}
+
+fn without_fields(take operation: Operation, rest: Str?) -> Operation {
+  if rest is none { operation } else { fail BadLine.syntax }
+}
+
+fn parse_name(rest: Str?) -> Name { Name.of(required(rest)) else fail BadLine.syntax }
+
+fn parse_claim(rest: Str?) -> Claim {
+  fields = required(rest)
+  (_, after_id) = fields.cut(' ')
+  (_, after_verdict) = required(after_id).cut(' ')
+  if required(after_verdict).size > claims.max_text_bytes { fail BadLine.long }
+  Claim.parse(fields) else fail BadLine.syntax
+}
+
+fn parse_query(rest: Str?) -> Query {
+  text = required(rest)
+  if text.size > max_query_bytes { fail BadLine.long }
+  query.parse(text) catch _ { fail BadLine.query }
+}

@@ -1,0 +1,41 @@
+test "TEXT is the whole rest of the line" {
+  expect parse("add a true  x y ") == :add(Claim { id: "a", verdict: :is_true, text: " x y " })
+  expect parse("revise a mixed  ") == :revise(Claim { id: "a", verdict: :mixed, text: " " })
+}
+
+test "an unknown operation" {
+  expect parse(
+    each("fly", " ", " commit", "Commit", "commit\r", "\u{feff}commit")
+  ) fails BadLine.operation
+}
+
+test "a missing field is reported before a malformed one" {
+  expect parse(
+    each("add", "add ", "add  ", "add A", "add A ", "add A maybe", "revise A maybe ")
+  ) fails BadLine.missing
+  expect parse(each("retract", "show ", "search", "search ")) fails BadLine.missing
+}
+
+test "a malformed, empty or extra field" {
+  expect parse(
+    each("add A true x", "add a maybe x", "add a true x\r", "add  true x", "add a  x")
+  ) fails BadLine.syntax
+  expect parse(
+    each("commit ", "segments 1", "show a b", "show a ", "retract  a", "retract  ")
+  ) fails BadLine.syntax
+}
+
+test "invalid UTF-8 is reported before all but an overlong line" {
+  invalid: [u8; 1] = [0xff]
+  expect parse(concat([each("fly ", "add ", "search "), invalid])) fails BadLine.syntax
+  expect parse(concat(["x".repeat(69_999), invalid])) fails BadLine.syntax
+  expect parse(concat(["x".repeat(70_000), invalid])) fails BadLine.long
+}
+
+test "TEXT and QUERY may have 65,536 bytes, and more is reported before a malformed field" {
+  longest = "x".repeat(65_536)
+  expect parse("{each("add a true", "search")} {longest}") succeeds
+  expect parse("{each("add A maybe", "search")} {longest}(") fails BadLine.long
+}
+
+expect parse("search  ") fails BadLine.query
