@@ -1,2 +1,29 @@
-// The driver command. It has no operations yet.
-fn main() -> u8 { 0 }
+// The driver command: it opens the index in FOLDER, and answers the operations on standard input.
+import io
+import system { Env }
+import ./driver
+import ./folder { Damage }
+import ./index { Index }
+
+fn run(path: Path) {
+  var index = Index.open(path)
+  driver.serve(edit index)
+}
+
+fn stop(exit_code: u8, message: Str) -> u8 {
+  io.print_error(message)
+  exit_code
+}
+
+fn main() -> u8 {
+  // std's cli isn't used, since any one argument is a folder's name, even `--help`.
+  [path] = Env.args() else return stop(2, "usage: FOLDER")
+  run("{path}") catch e {
+    return match e {
+      Damage(damage) => stop(3, damage.message())
+      io.Error(_) => stop(4, "storage")
+    }
+  }
+
+  0
+}

@@ -1,0 +1,124 @@
+// These tests run the real main on a simulated machine.
+import server/scenarios {
+  CommandResult, becomes_true, run_command, set_disk_fault, start_command, write_file,
+}
+
+fn with_machine(scene: fn()) { scenarios.run(main, autostart: false, scene) }
+
+// Runs the driver once. Each step is an operation and its reply.
+fn expect_session(steps: [(Str, Str)]) {
+  input = steps.map(step => "{step.0}\n").join("")
+  expect run_command("db", input: input)
+    == CommandResult { stdout: steps.map(step => "{step.1}\n").join("") }
+}
+
+test "the given example of a folder's life" with scenarios {
+  with_machine(() => {
+    expect_session([
+      ("add c1 false The moon landing was faked", "pending"),
+      ("add c2 true Vaccines do not cause autism", "pending"),
+      ("commit", "committed 1"),
+      ("search moon", "hits 1 c1"),
+      (`search "cause autism"`, "hits 1 c2"),
+      ("search verdict:false OR autism", "hits 2 c1 c2"),
+    ])
+    expect_session([
+      ("search the AND NOT autism", "hits 1 c1"),
+      ("retract c1", "pending"),
+      ("search moon", "hits 1 c1"),
+      ("commit", "committed 2"),
+      ("search moon", "hits 0"),
+      ("segments", "segments 1:1/2"),
+    ])
+  })
+}
+
+test "the given example of proximity" with scenarios {
+  with_machine(() => expect_session([
+    ("add p true tax cuts raise state tax revenue", "pending"),
+    ("commit", "committed 1"),
+    ("search cuts NEAR/1 state", "hits 1 p"),
+    ("search state BEFORE/9 cuts", "hits 0"),
+    ("search revenue NEAR/0 tax", "hits 1 p"),
+    (`search "tax cuts" BEFORE/1 tax`, "hits 0"),
+    ("search tax NEAR/0 tax", "hits 0"),
+    ("search tax NEAR/3 tax", "hits 1 p"),
+  ]))
+}
+
+test "the given example of refusals" with scenarios {
+  with_machine(() => expect_session([
+    ("fly", "error operation"),
+    ("add", "error missing"),
+    ("add a maybe x", "error syntax"),
+    ("retract a", "error unknown"),
+    ("search (a", "error query"),
+    (`search ""`, "error query"),
+    ("add a true x", "pending"),
+    ("add a true y", "error exists"),
+    ("retract a", "pending"),
+    ("commit", "nothing"),
+  ]))
+}
+
+test "the given example of a torn journal" with scenarios {
+  with_machine(() => {
+    write_file("db/journal", "1234abcd C 1")
+    expect_session([
+      ("segments", "segments"),
+      ("add x false COVID-19 is 5G", "pending"),
+      ("commit", "committed 1"),
+      ("search covid-19", "hits 1 x"),
+      ("search 5g is", "hits 1 x"),
+      (`search "5g is"`, "hits 0"),
+    ])
+  })
+}
+
+test "the given examples of a folder that can't be opened" with scenarios {
+  (name, contents, message) = each(
+    ("db/journal", "zzzz\n", "damaged journal\n"),
+    ("db/seg-1", "segment 1\n", "missing journal\n"),
+  )
+  with_machine(() => {
+    write_file(name, contents)
+    expect run_command("db", input: "segments\n") == CommandResult { exit_code: 3, stderr: message }
+  })
+}
+
+test "there has to be exactly one argument" with scenarios {
+  with_machine(() => {
+    for arguments in ["", "a b"] {
+      expect run_command(arguments) == CommandResult { exit_code: 2, stderr: "usage: FOLDER\n" }
+    }
+  })
+}
+
+test "empty lines get no reply, the last LF is optional, and pending changes are dropped"
+    with scenarios {
+  with_machine(() => {
+    expect run_command("db", input: "\n\nadd a true x\n\nadd b true y")
+      == CommandResult { stdout: "pending\npending\n" }
+    expect_session([("commit", "nothing"), ("rollback", "rolled back")])
+  })
+}
+
+test "a commit that can't be written gets no reply, but the operations before it do"
+    with scenarios {
+  with_machine(() => {
+    write_file("db/commit.tmp/in-the-way", "")
+    expect run_command("db", input: "add a true x\ncommit\nsegments\n")
+      == CommandResult { exit_code: 4, stdout: "pending\n", stderr: "storage\n" }
+    expect_session([("segments", "segments")])
+  })
+}
+
+test "a reply is sent before the driver waits for more input" with scenarios {
+  with_machine(() => {
+    process = start_command("db")
+    process.type_text("add a true x\n")
+    expect becomes_true(1s, () => process.stdout() == "pending\n")
+    process.close_input()
+    expect process.wait_for_exit(1s) == 0
+  })
+}
