@@ -132,3 +132,60 @@ pub fn Catalog.apply_commit(edit self, plan: CommitPlan) {
 
   if plan.record.segment is some(number) { @add_live(number, plan.segment) }
 }
+
+// What a merge fixes when it begins (R7). It shares its input segments, and needs nothing else from
+// the catalog, so a worker can build the output while the catalog changes.
+pub type MergePlan {
+  pub readonly inputs: List<Int>,  // in ascending order
+  pub readonly purged: Set<Int>,   // the spec's B
+  sources: List<Frozen<Segment>>,
+}
+
+pub fn Catalog.plan_merge(self, inputs: [Int]) -> MergePlan {
+  require inputs.all(input => @layout.segments.has(input))
+
+  stored = inputs.flat_map(input => copy @layout.segments[input])
+  MergePlan {
+    inputs: inputs.sorted(),
+    purged: Set.of(stored.filter(document => @layout.dead.has(document))),
+    sources: inputs.map(input => copy @live[input].segment),
+  }
+}
+
+pub fn MergePlan.is_output_empty(self) -> Bool {
+  @sources.sum(source => source.documents.size) == @purged.size
+}
+
+// Positions depend only on a claim's text, so indexing the claims again keeps them.
+pub fn MergePlan.build(self) -> Segment {
+  var kept = @sources.flat_map(
+    source => source.documents.filter(document => not @purged.has(document.number))
+  )
+  kept.sort_by_int(document => document.number)
+  Segment(kept)
+}
+
+// Returns the record of a merge that ends now, or none if it needs a number and none is left.
+pub fn Catalog.merge_record(self, plan: MergePlan) -> journal.Merge? {
+  output = if plan.is_output_empty() { none } else { some(try @layout.used.segment.checked_add(1)) }
+  journal.Merge { output, inputs: plan.inputs, purged: plan.purged.keys() }
+}
+
+// Says whether the layout would accept the merge, and would keep just the output's documents.
+pub fn Catalog.fits(self, plan: MergePlan, output: Segment) -> Bool {
+  @layout.kept_by_merge(plan.inputs, plan.purged) == output.document_numbers()
+}
+
+pub fn Catalog.apply_merge(edit self, record: journal.Merge, take output: Frozen<Segment>) {
+  // A merge changes no document's visibility.
+  claim every document: Int {
+    @layout.is_visible(document) == (old @layout).is_visible(document)
+  }
+
+  if not @layout.install_merge(record.inputs, Set.of(record.purged), record.output) {
+    panic("the merge was checked with `fits`")
+  }
+
+  for input in record.inputs { @live.swap_remove(input) }
+  if record.output is some(number) { @add_live(number, output) }
+}

@@ -45,3 +45,32 @@ test "an ID may be stored twice, but may only be visible once" {
   expect Catalog.checked(used, segments, Set.of([1])) is some(catalog)
     and catalog.find("a")?.number == 2
 }
+
+fn Catalog.end_merge(edit self, plan: MergePlan) {
+  output = plan.build()
+  expect @fits(plan, output)
+  @apply_merge(@merge_record(plan) else panic("numbers are left"), Frozen.of(output))
+}
+
+test "a claim that's retracted during a merge is stored in the output, and stays hidden" {
+  var catalog = sample()
+  catalog.commit([], ["a"])
+  plan = catalog.plan_merge([2, 1])
+  catalog.commit(["b true moon"], ["b"])
+  catalog.end_merge(plan)
+  expect catalog.counts() == "3:1/1 4:1/2"
+  expect catalog.hits("rocks") == "c" and catalog.hits("moon OR rocks") == "cb"
+  expect catalog.find("b")?.number == 4 and catalog.find("c")?.number == 3
+}
+
+test "a merge of dead claims leaves no segment" {
+  var catalog = sample()
+  catalog.commit([], ["c"])
+  catalog.end_merge(catalog.plan_merge([2]))
+  expect catalog.counts() == "1:2/2" and catalog.layout.dead.is_empty()
+}
+
+test "an output that lacks a document doesn't fit" {
+  catalog = sample()
+  expect not catalog.fits(catalog.plan_merge([1]), segment_of(1, ["a true moon"]))
+}

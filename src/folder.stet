@@ -3,7 +3,7 @@ import file_details
 import io
 import system { Disk }
 import ./catalog { Catalog, CommitPlan }
-import ./claims
+import ./claims { Name }
 import ./decimals
 import ./journal
 import ./segment { Segment }
@@ -109,6 +109,35 @@ pub fn Folder.commit(edit self, plan: CommitPlan) {
 
   append(file, :commit(plan.record))
   @journal = file
+}
+
+// Where a merge's worker writes its output, apart from the Folder.
+pub type MergeFile { folder: Path, name: Text }
+
+pub fn Folder.merge_file(self, merge: Name) -> MergeFile {
+  MergeFile { folder: @path, name: "merge-{merge}.tmp" }
+}
+
+pub fn MergeFile.write(self, contents: [u8]) { write_flushed("{@folder}/{@name}", contents) }
+
+pub fn MergeFile.remove(self) { io.remove("{@folder}/{@name}", durable: false) }
+
+// Puts a merge's output, which has been written, in place of its inputs (R9).
+pub fn Folder.end_merge(edit self, written: MergeFile, record: journal.Merge) {
+  claim before append(_, _) { record.output is none or Folder.rename_flushed returned _ }
+  claim before Folder.remove_segment(_, _) { append returned _ }
+  claim if succeeds { append returned _ }
+
+  file = @take_journal()
+  if record.output is some(number) { @rename_flushed(written.name, segment_name(number)) }
+  append(file, :merge(record))
+  for input in record.inputs { @remove_segment(input) }
+  @journal = file
+}
+
+// This needs no flush. If a power cut brings the file back, the next opening deletes it.
+fn Folder.remove_segment(self, number: Int) {
+  io.remove("{@path}/{segment_name(number)}", durable: false)
 }
 
 // Replaces the journal by one record (R10).

@@ -96,3 +96,22 @@ test "a record that can't be flushed is cut off, and no change may follow it" {
   expect folder.commit(plan) fails io.Error { reason: :closed, .. }
   expect contents_of("journal") == journal_of(["C 1 1 2 -"])
 }
+
+test "a merge's inputs are deleted only once its record is flushed" {
+  put_sample()
+  var (folder, _) = open("db")
+  file = folder.merge_file("m")
+  file.write(contents_of("seg-1"))
+  expect io.list_names("db") == ["journal", "merge-m.tmp", "seg-1"]
+
+  record = journal.Merge { output: 2, inputs: [1], purged: [] }
+  if each(true, false) {
+    folder.end_merge(file, record)
+    expect contents_of("journal") == journal_of(["C 1 1 2 -", "M 2 1 -"])
+    expect io.list_names("db") == ["journal", "seg-2"]
+  } else {
+    Fs.free_bytes = 5
+    expect folder.end_merge(file, record) fails io.Error { reason: :full, .. }
+    expect contents_of("journal") == journal_of(["C 1 1 2 -"]) and io.exists("db/seg-1")
+  }
+}
