@@ -41,7 +41,7 @@ fn answer(edit index: Index, line: [u8]) -> Text {
   perform(edit index, operation.parse(line)) catch e {
     match e {
       BadLine(mistake) => "error {mistake.name}"
-      Refusal(refusal) => "error {refusal.name}"
+      Refusal(refusal) => "error {refusal.word}"
       io.Error(failure) => fail failure
     }
   }

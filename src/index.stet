@@ -1,16 +1,40 @@
 // The engine. This is the module that a user of the library calls.
 //
-// A call that fails with a `Refusal` has changed nothing. After one that fails with an `io.Error`,
-// every later write fails too, and the folder has to be opened again.
+// A call that fails with a `Refusal` has changed nothing. After a write fails with an `io.Error`,
+// every later one fails too, and the folder has to be opened again. For merges to be built in the
+// background, use the index inside `workers.run_beside`.
 import ./batch { Batch }
-import ./catalog { Catalog, SegmentSummary }
+import ./catalog { Catalog, MergePlan, SegmentSummary }
+import ./choice { Candidate }
 import ./claims { Claim, Name }
 import ./folder { Folder }
+import ./layout
 import ./query { Query }
+import ./workers { Job, Ticket }
 
-pub type Refusal = exists | unknown | full
+pub table Refusal | word: Str {
+  exists          | "exists"
+  unknown         | "unknown"
+  listed_twice    | "syntax"
+  few             | "few"
+  busy            | "busy"
+  full            | "full"
+}
 
-pub type Index { folder: Folder, catalog: Catalog, batch: Batch = Batch() }
+// A merge's worker couldn't write. The merge has been dropped, and its inputs are still live.
+pub data MergeUnwritten {}
+
+pub data Merged { segment: Int?, claims: Size, purged: Size }
+
+type OpenMerge { plan: MergePlan, ticket: Ticket }
+
+pub type Index {
+  folder: Folder,
+  catalog: Catalog,
+  batch: Batch = Batch(),
+  merges: Map<Name, OpenMerge> = Map(),  // by name
+  busy: Set<Int> = Set(),                // the inputs of those merges
+}
 
 // Fails with a `folder.Damage` if the files break R16.
 pub fn Index.open(path: Path) -> Index {
@@ -60,3 +84,66 @@ pub fn Index.show(self, id: Name) -> read Claim {
 pub fn Index.segments(self) -> List<SegmentSummary> { @catalog.summaries() }
 
 pub fn Index.checkpoint(edit self) { @folder.checkpoint(@catalog.snapshot()) }
+
+// Opens a merge of the listed segments, or of the two smallest free ones if none is listed (R8).
+// Returns its inputs, in ascending order.
+pub fn Index.begin_merge(edit self, name: Name, listed: [Int]) -> List<Int> {
+  if @merges.has(name) { fail Refusal.exists }
+  if layout.has_repeat(listed) { fail Refusal.listed_twice }
+  if not listed.all(number => @catalog.layout.segments.has(number)) { fail Refusal.unknown }
+  if listed.any(number => @busy.has(number)) { fail Refusal.busy }
+
+  plan =
+    @catalog.plan_merge(if listed.is_empty() { @smallest_free_segments() } else { copy listed })
+  ticket = workers.start(Job { plan, file: @folder.merge_file(name) })
+  @busy.extend(plan.inputs)
+  @merges[name] = OpenMerge { plan, ticket }
+  plan.inputs
+}
+
+fn Index.smallest_free_segments(self) -> List<Int> {
+  free = @segments().filter(summary => not @busy.has(summary.number))
+  candidates = free.map(summary => Candidate { number: summary.number, visible: summary.visible })
+  (first, second) = choice.smallest_two(candidates) else fail Refusal.few
+  [first.number, second.number]
+}
+
+// Waits for the merge's worker, and puts its output in place of its inputs (R9).
+pub fn Index.end_merge(edit self, name: Name) -> Merged {
+  claim if succeeds { Folder.end_merge returned _ }
+
+  record =
+    @catalog.merge_record((@merges.get(name) else fail Refusal.unknown).plan) else fail Refusal.full
+  merge = @remove_merge(name)
+  output = workers.finish(merge.ticket) else fail MergeUnwritten {}
+  if not @catalog.fits(merge.plan, output.value) { panic("a merge's inputs are as it found them") }
+
+  @folder.end_merge(@folder.merge_file(name), record)
+  @catalog.apply_merge(record, output)
+  Merged { segment: record.output, claims: output.documents.size, purged: record.purged.size }
+}
+
+pub fn Index.drop_merge(edit self, name: Name) {
+  if not @merges.has(name) { fail Refusal.unknown }
+  @abandon(name)
+}
+
+// Drops the pending changes and the open merges. If an index isn't closed, its next opening deletes
+// what those merges wrote.
+pub fn Index.close(take self) {
+  for name in @merges.keys() { @abandon(name) }
+}
+
+fn Index.abandon(edit self, name: Name) {
+  merge = @remove_merge(name)
+  if workers.stop(merge.ticket) is not none and not merge.plan.is_output_empty() {
+    @folder.merge_file(name).remove()
+  }
+}
+
+// Frees an open merge's name and segments.
+fn Index.remove_merge(edit self, name: Name) -> OpenMerge {
+  merge = @merges.swap_remove(name) else panic("the merge is open")
+  for input in merge.plan.inputs { @busy.swap_remove(input) }
+  merge
+}

@@ -1,5 +1,6 @@
 import io
 import system { FakeDisk }
+import tasks
 import ./query
 import ./samples { claim_of, journal_of }
 
@@ -64,4 +65,89 @@ test "the last numbers can be used, and then a commit is refused and stays pendi
   index = Index.open("db")
   index.retract("a")
   expect index.commit() == top
+}
+
+// Has a segment for each ID, in order.
+fn index_of(ids: Str) -> Index {
+  var index = Index.open("db")
+  for id in ids.words() {
+    index.add(claim_of("{id} true moon"))
+    _ = index.commit()
+  }
+
+  index
+}
+
+test "a merge's checks are made in order" {
+  var index = index_of("a b c")
+  expect index.begin_merge("m", [2, 1]) == [1, 2]
+  expect index.begin_merge("m", [9, 9]) fails Refusal.exists
+  expect index.begin_merge("n", [9, 9]) fails Refusal.listed_twice
+  expect index.begin_merge("n", [1, 9]) fails Refusal.unknown
+  expect index.begin_merge("n", [3, 1]) fails Refusal.busy
+  expect index.begin_merge("n", []) fails Refusal.few
+  expect index.end_merge("n") fails Refusal.unknown
+  expect index.drop_merge("n") fails Refusal.unknown
+
+  index.drop_merge("m")
+  expect index.begin_merge("m", []) == [1, 2]
+  expect index.end_merge("m") == Merged { segment: 4, claims: 2, purged: 0 }
+}
+
+test "a worker writes in the background, and its file goes when the merge is dropped" {
+  workers.run_beside(() => {
+    var index = index_of("a b")
+    _ = index.begin_merge("m", [])
+    _ = tasks.sleep(1s)
+    expect io.exists("db/merge-m.tmp")
+    if each(true, false) { index.drop_merge("m") } else { index.close() }
+    expect io.list_names("db") == ["journal", "seg-1", "seg-2"]
+  })
+}
+
+test "a merge whose worker can't write is dropped, and its inputs stay live" {
+  workers.run_beside(() => {
+    var index = index_of("a b")
+    Fs.free_bytes = 5
+    _ = index.begin_merge("m", [])
+    expect index.end_merge("m") fails MergeUnwritten {}
+    expect io.list_names("db") == ["journal", "seg-1", "seg-2"] and index.hits("moon") == "ab"
+
+    Fs.free_bytes = 1000
+    _ = index.begin_merge("m", [])
+    expect index.end_merge("m").segment == 3
+  })
+}
+
+test "a merge that needs a segment number when none is left stays open" {
+  top = Int.max_value()
+  io.make_folders("db")
+  io.save("db/journal", journal_of(["S 0 1 {top} - -"]))
+  var index = index_of("a")
+  _ = index.begin_merge("m", [top])
+  expect index.end_merge("m") fails Refusal.full
+  index.drop_merge("m")
+
+  index.retract("a")
+  _ = index.commit()
+  _ = index.begin_merge("m", [top])
+  expect index.end_merge("m") == Merged { segment: none, claims: 0, purged: 1 }
+}
+
+test "more merges than workers run beside commits and drops, in any order" {
+  simulate(only: [], () => workers.run_beside(() => {
+    var index = index_of("a b c d e f")
+    for number in 1..=6 { _ = index.begin_merge("m{number}", [number]) }
+    index.drop_merge("m1")
+    index.drop_merge("m6")
+    index.retract("b")
+    _ = index.commit()
+    _ = index.begin_merge("m1", [1, 6])
+    for name in ["m5", "m1", "m2", "m3"] { _ = index.end_merge(name) }
+    expect index.hits("moon") == "acdef"
+    index.close()
+  }))
+
+  expect io.list_names("db") == ["journal", "seg-10", "seg-4", "seg-7", "seg-8", "seg-9"]
+  expect Index.open("db").hits("moon") == "acdef"
 }
