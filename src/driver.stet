@@ -1,6 +1,6 @@
 // Answers the operations on standard input, one reply line for each.
 import io
-import ./index { Index, Refusal }
+import ./index { Index, MergeUnwritten, Refusal }
 import ./lines { Splitter }
 import ./operation { BadLine, Operation }
 
@@ -42,6 +42,7 @@ fn answer(edit index: Index, line: [u8]) -> Text {
     match e {
       BadLine(mistake) => "error {mistake.name}"
       Refusal(refusal) => "error {refusal.word}"
+      MergeUnwritten(_) => "error storage"
       io.Error(failure) => fail failure
     }
   }
@@ -75,6 +76,16 @@ fn perform(edit index: Index, take operation: Operation) -> Text {
       "segments",
       index.segments().map(each => "{each.number}:{each.visible}/{each.stored}"),
     )
+    :begin_merge(name, listed) => listing("merging {name}", index.begin_merge(name, listed))
+    :end_merge(name) => {
+      merged = index.end_merge(name)
+      segment = if merged.segment is some(number) { "{number}" } else { "-" }
+      "merged {segment} claims {merged.claims} purged {merged.purged}"
+    }
+    :drop_merge(name) => {
+      index.drop_merge(name)
+      "dropped {name}"
+    }
     :checkpoint => {
       index.checkpoint()
       "checkpointed"

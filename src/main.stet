@@ -4,10 +4,14 @@ import system { Env }
 import ./driver
 import ./folder { Damage }
 import ./index { Index }
+import ./workers
 
 fn run(path: Path) {
-  var index = Index.open(path)
-  driver.serve(edit index)
+  workers.run_beside(() => {
+    var index = Index.open(path)
+    driver.serve(edit index)
+    index.close()
+  })
 }
 
 fn stop(exit_code: u8, message: Str) -> u8 {

@@ -1,6 +1,6 @@
 // These tests run the real main on a simulated machine.
 import server/scenarios {
-  CommandResult, becomes_true, run_command, set_disk_fault, start_command, write_file,
+  CommandResult, becomes_true, run_command, read_file, start_command, write_file,
 }
 
 fn with_machine(scene: fn()) { scenarios.run(main, autostart: false, scene) }
@@ -30,6 +30,37 @@ test "the given example of a folder's life" with scenarios {
       ("search moon", "hits 0"),
       ("segments", "segments 1:1/2"),
     ])
+    expect_session([
+      ("add c3 mixed Moon rocks cause debate", "pending"),
+      ("commit", "committed 3"),
+      ("merge begin m 1 2", "merging m 1 2"),
+      ("retract c2", "pending"),
+      ("commit", "committed 4"),
+      ("add c2 unproven Autism rates rose", "pending"),
+      ("commit", "committed 5"),
+      ("merge end m", "merged 4 claims 2 purged 1"),
+      ("segments", "segments 3:1/1 4:1/2"),
+      ("search cause", "hits 1 c3"),
+      ("search autism", "hits 1 c2"),
+    ])
+    expect_session([
+      ("segments", "segments 3:1/1 4:1/2"),
+      ("search NOT moon", "hits 1 c2"),
+      ("merge begin x", "merging x 3 4"),
+      ("merge end x", "merged 5 claims 2 purged 1"),
+      ("segments", "segments 5:2/2"),
+      ("checkpoint", "checkpointed"),
+      ("search moon OR autism", "hits 2 c3 c2"),
+      ("show c2", "claim c2 unproven Autism rates rose"),
+    ])
+    expect_session([
+      ("segments", "segments 5:2/2"),
+      ("revise c3 false Moon rocks are cheese", "pending"),
+      ("commit", "committed 6"),
+      ("search moon OR autism", "hits 2 c2 c3"),
+      ("search debate", "hits 0"),
+      ("segments", "segments 5:1/2 6:1/1"),
+    ])
   })
 }
 
@@ -58,6 +89,8 @@ test "the given example of refusals" with scenarios {
     ("add a true y", "error exists"),
     ("retract a", "pending"),
     ("commit", "nothing"),
+    ("merge begin m", "error few"),
+    ("merge end m", "error unknown"),
   ]))
 }
 
@@ -120,5 +153,32 @@ test "a reply is sent before the driver waits for more input" with scenarios {
     expect becomes_true(1s, () => process.stdout() == "pending\n")
     process.close_input()
     expect process.wait_for_exit(1s) == 0
+  })
+}
+
+test "a merge whose worker can't write is refused, and the driver goes on" with scenarios {
+  with_machine(() => {
+    write_file("db/merge-m.tmp/in-the-way", "")
+    expect_session([
+      ("add a true x", "pending"),
+      ("commit", "committed 1"),
+      ("merge begin m 1", "merging m 1"),
+      ("merge end m", "error storage"),
+      ("merge end m", "error unknown"),
+      ("merge begin n 1", "merging n 1"),
+      ("merge end n", "merged 2 claims 1 purged 0"),
+    ])
+  })
+}
+
+test "a worker writes while the driver waits, and the end of input drops its merge" with scenarios {
+  with_machine(() => {
+    process = start_command("db")
+    process.type_text("add a true x\ncommit\nmerge begin m 1\n")
+    expect becomes_true(1s, () => read_file("db/merge-m.tmp") is not none)
+    process.close_input()
+    expect process.wait_for_exit(1s) == 0
+    expect read_file("db/merge-m.tmp") is none
+    expect_session([("segments", "segments 1:1/1")])
   })
 }

@@ -1,5 +1,6 @@
 // Reads a line of the driver's input. The checks are made in the order of the spec's Failures.
 import ./claims { Claim, Name }
+import ./decimals
 import ./lines
 import ./query { Query }
 
@@ -14,6 +15,9 @@ pub type Operation =
   | search(Query)
   | show(Name)
   | segments
+  | begin_merge(Name, segments: List<Int>)
+  | end_merge(Name)
+  | drop_merge(Name)
   | checkpoint
 
 // Each case's name is the word in its reply.
@@ -31,9 +35,34 @@ pub fn parse(line: [u8]) -> Operation {
     "search" => :search(parse_query(rest))
     "show" => :show(parse_name(rest))
     "segments" => without_fields(:segments, rest)
+    "merge" => parse_merge(rest else fail BadLine.operation)
     "checkpoint" => without_fields(:checkpoint, rest)
     else => fail BadLine.operation
   }
+}
+
+fn parse_merge(fields: Str) -> Operation {
+  (verb, rest) = fields.cut(' ')
+  match verb {
+    "begin" => {
+      (name, listed) = required(rest).cut(' ')
+      :begin_merge(Name.of(name) else fail BadLine.syntax, parse_segments(listed))
+    }
+    "end" => :end_merge(parse_name(rest))
+    "drop" => :drop_merge(parse_name(rest))
+    else => fail BadLine.operation
+  }
+}
+
+// A number above 2^63-1 is well formed, but is never live. Each different one becomes a negative
+// number of its own, so the engine can still tell "listed twice" from "not live".
+fn parse_segments(listed: Str?) -> List<Int> {
+  fields = listed else return []
+  var too_large = Map<Text, Int>()
+  fields.split(' ').map(field => {
+    if not decimals.is_positive(field) { fail BadLine.syntax }
+    decimals.parse(field) else too_large.get_or_insert(field, -1 - too_large.size)
+  })
 }
 
 // `rest` is what follows a space, or none if the line ended with no space.

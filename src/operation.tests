@@ -39,3 +39,22 @@ test "TEXT and QUERY may have 65,536 bytes, and more is reported before a malfor
 }
 
 expect parse("search  ") fails BadLine.query
+
+test "merge operations" {
+  expect parse("merge begin m") == :begin_merge("m", [])
+  expect parse("merge begin 1 3 2 3") == :begin_merge("1", [3, 2, 3])
+  expect parse("merge end m") == :end_merge("m") and parse("merge drop m") == :drop_merge("m")
+  expect parse(each("merge", "merge ", "merge  end m", "merge stop m")) fails BadLine.operation
+  expect parse(
+    each("merge begin", "merge begin ", "merge end", "merge drop ")
+  ) fails BadLine.missing
+  expect parse(
+    "merge begin {each("M", " 1", "m ", "m 0", "m 01", "m -1", "m 1  2")}"
+  ) fails BadLine.syntax
+  expect parse("merge end m 1") fails BadLine.syntax
+}
+
+test "segment numbers that are too large stay apart, and stay the same" {
+  huge = "9".repeat(30)
+  expect parse("merge begin m {huge} {huge}0 {huge}") == :begin_merge("m", [-1, -2, -1])
+}
