@@ -1,7 +1,10 @@
 // These tests run the real main on a simulated machine.
+import random
 import server/scenarios {
   CommandResult, becomes_true, run_command, read_file, start_command, write_file,
 }
+import ./model { Model }
+import ./random_steps { draw_step }
 
 fn with_machine(scene: fn()) { scenarios.run(main, autostart: false, scene) }
 
@@ -181,4 +184,22 @@ test "a worker writes while the driver waits, and the end of input drops its mer
     expect read_file("db/merge-m.tmp") is none
     expect_session([("segments", "segments 1:1/1")])
   })
+}
+
+test "P5: replies agree with the model, through several runs on one folder" (seed: u64)
+    with scenarios {
+  var rng = random.new(seed), model = Model()
+  with_machine(
+    () => for _ in 0..4 {
+      var input = "", output = ""
+      for _ in 0..80 {
+        step = draw_step(edit rng, model.live_segments())
+        input.add("{step.line()}\n")
+        output.add("{model.reply(step)}\n")
+      }
+
+      expect run_command("db", input: input) == CommandResult { stdout: output }
+      model.reopen()
+    }
+  )
 }
