@@ -90,6 +90,7 @@ fn repair(path: Path, names: [Text], catalog: Catalog, journal_size: Size) -> Fo
     }
   }
 
+  io.sync(path)
   Folder { path, journal: file }
 }
 

@@ -1,0 +1,120 @@
+// Kills, power cuts, disk failures and damaged files, tried on the real main.
+import random
+import server/scenarios {
+  CommandResult, main_host, power_loss, read_file_bytes, run_command, write_file,
+}
+import ./main
+import ./model { Entry, Model, Step }
+import ./random_steps { draw_step, ids }
+
+fn with_machine(scene: fn()) { scenarios.run(main.main, autostart: false, scene) }
+
+fn input_of(steps: [Step]) -> Text { steps.map(step => "{step.line()}\n").join("") }
+
+fn replies_after_reopening(take model: Model, steps: [Step]) -> Text {
+  model.reopen()
+  steps.map(step => "{model.reply(step)}\n").join("")
+}
+
+fn entry(id: Str, letters: Str) -> Entry { Entry { id, verdict: "true", letters } }
+
+fn files() -> Map<Text, List<u8>> { main_host().edit_disk(disk => copy disk.files) }
+
+// Steps whose replies show all the committed state, apart from its counters.
+fn survey() -> List<Step> {
+  steps: List<Step> = [:segments, :search(:negation(:phrase("q"))), :search(:phrase("x"))]
+  steps + ids.map(id => Step.show(id))
+}
+
+// Runs the steps while Stet injects faults, and then reopens the folder. Its state has to be that
+// of the acknowledged steps, with or without the one that was under way (R18).
+fn check_recovery(steps: [Step]) {
+  run = simulate(() => run_command("db", input: input_of(steps)))
+  var model = Model()
+  acknowledged = run.stdout.lines()
+  for at, reply in acknowledged {
+    if steps[at] is :end_merge(name) and reply == "error storage" {
+      expect model.reply(:drop_merge(name)) == "dropped {name}"
+    } else {
+      expect reply == model.reply(steps[at])
+    }
+  }
+
+  if run.exit_code == 0 { expect acknowledged.size == steps.size }
+
+  // Any `pending` replies before the step that was under way may not have been sent.
+  var ahead = copy model
+  for step in steps[acknowledged.size..] {
+    if ahead.reply(step) != "pending" { break }
+  }
+
+  first = run_command("db", input: input_of(survey()))
+  expect first.exit_code == 0
+  expect files().all((path, _) => not path.ends_with(".tmp"))
+
+  // What was shown has to outlast a power cut too, and the numbering has to go on from it.
+  power_loss()
+  further = survey() + [Step.add(entry("new", "x")), :commit, :segments]
+  second = run_command("db", input: input_of(further)).stdout
+  expect second.starts_with(first.stdout)
+  expect second == replies_after_reopening(model, further)
+    or second == replies_after_reopening(ahead, further)
+}
+
+test "P6: whatever fails, a claim that's retracted during merges stays withdrawn" with scenarios {
+  set_time_limit(120s)
+  with_machine(() => check_recovery([
+    :add(entry("a", "xy")),
+    :add(entry("b", "xz")),
+    :add(entry("c", "x")),
+    :commit,
+    :add(entry("d", "x")),
+    :retract("a"),
+    :commit,
+    :begin_merge("m", [1]),
+    :begin_merge("n", [2]),
+    :retract("b"),
+    :revise(entry("d", "xx")),
+    :commit,
+    :end_merge("m"),
+    :checkpoint,
+    :end_merge("n"),
+    :begin_merge("m", []),
+    :retract("c"),
+    :commit,
+    :drop_merge("m"),
+    :begin_merge("m", [4, 5]),
+    :end_merge("m"),
+  ]))
+}
+
+test "P6: whatever fails in a random session, each change is whole or absent" (seed: u64)
+    with scenarios {
+  set_time_limit(120s)
+  var rng = random.new(seed), model = Model(), steps = List<Step>()
+  for _ in 0..40 {
+    step = draw_step(edit rng, model.live_segments())
+    _ = model.reply(step)
+    steps.push(step)
+  }
+
+  with_machine(() => check_recovery(steps))
+}
+
+test "P7: a changed byte in a live segment stops the driver, and no file changes" with scenarios {
+  with_machine(() => {
+    expect run_command("db", input: "add a true Tax é\ncommit\n").exit_code == 0
+    write_file("db/commit.tmp", "left over")
+    write_file("db/journal", concat([read_file_bytes("db/journal") else [], "torn"]))
+    sound = read_file_bytes("db/seg-1") else panic("the commit wrote it")
+    for at in 0..sound.size {
+      var damaged = copy sound
+      damaged[at] ^= if at % 2 == 0 { 0x01 } else { 0x20 }
+      write_file("db/seg-1", damaged)
+      before = files()
+      expect run_command("db", input: "segments\n")
+        == CommandResult { exit_code: 3, stderr: "damaged seg-1\n" }
+      expect files() == before
+    }
+  })
+}
