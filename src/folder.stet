@@ -44,11 +44,10 @@ pub fn open(path: Path) -> (Folder, Catalog) {
   claim before repair(_, _, _, _) { load returned _ }
   claim never uses files except [files.read, file_details.make_folder, repair]
 
-  file_details.make_folder(
-    path,
-    new_folder_mode,
-    durable: false,
-  ) catch io.Error { reason: :exists, .. } {}
+  if not io.exists(path) {
+    file_details.make_folder(path, new_folder_mode, durable: false)
+  }
+
   names = io.list(path).filter(entry => entry.stat.kind is not :folder).map(entry => entry.name)
   (catalog, journal_size) = load(path, names)
   (repair(path, names, catalog, journal_size), catalog)

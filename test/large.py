@@ -1,0 +1,63 @@
+#!/usr/bin/env python3
+"""Runs the largest lines that the spec allows, and many claims and merges, on the built program."""
+import os
+import subprocess
+
+
+def expect_session(folder, steps):
+    """Each step is an operation and its reply."""
+    operations = "".join(f"{operation}\n" for operation, _ in steps)
+    run = subprocess.run([os.environ["PROGRAM"], folder], input=operations, capture_output=True, text=True)
+    assert run.returncode == 0, run.stderr
+    replies = run.stdout.splitlines()
+    assert len(replies) == len(steps)
+    for (operation, expected), reply in zip(steps, replies):
+        assert reply == expected, f"{operation[:60]}: expected {expected[:60]}, got {reply[:60]}"
+
+
+def hits(numbers):
+    return " ".join([f"hits {len(numbers)}"] + [f"c{number}" for number in numbers])
+
+
+longest = "a " * 32767 + "zz"
+expect_session("lines", [
+    (f"add c1 true {longest}", "pending"),
+    (f"add c2 true {longest}z", "error long"),
+    ("x" * 20_000_000, "error long"),
+    ("commit", "committed 1"),
+])
+expect_session("lines", [
+    ("show c1", f"claim c1 true {longest}"),
+    (f"search {longest}", hits([1])),
+    (f"search {longest.replace(' ', '-')}", hits([1])),
+    ("search a BEFORE/1000 zz", hits([1])),
+    ("search " + "NOT " * 16383 + "b", hits([1])),
+    ("search " + "NOT (b OR a " * 100 + "zz" + ")" * 100, hits([1])),
+    ("search " + "(" * 65536, "error query"),
+])
+
+CLAIMS, PER_SEGMENT = 200_000, 1_000
+SEGMENTS = CLAIMS // PER_SEGMENT
+steps = []
+for n in range(CLAIMS):
+    steps.append((f"add c{n} mixed Claim {n} is in group g{n % 1000} of the index", "pending"))
+    if (n + 1) % PER_SEGMENT == 0:
+        steps.append(("commit", f"committed {(n + 1) // PER_SEGMENT}"))
+
+# Every segment is in an open merge when half of the claims are retracted.
+numbers = range(1, SEGMENTS + 1)
+steps += [(f"merge begin m{s} {s}", f"merging m{s} {s}") for s in numbers]
+steps += [(f"retract c{n}", "pending") for n in range(0, CLAIMS, 2)]
+steps.append(("commit", f"committed {SEGMENTS + 1}"))
+steps += [(f"merge end m{s}", f"merged {SEGMENTS + s} claims {PER_SEGMENT} purged 0") for s in numbers]
+steps.append(("checkpoint", "checkpointed"))
+expect_session("many", steps)
+
+inputs = " ".join(str(SEGMENTS + s) for s in numbers)
+expect_session("many", [
+    ('search "of the index"', hits(range(1, CLAIMS, 2))),
+    (f"merge begin all {inputs}", f"merging all {inputs}"),
+    ("search g7 NEAR/2 index OR g8", hits(range(7, CLAIMS, 1000))),
+    ("merge end all", f"merged {2 * SEGMENTS + 1} claims {CLAIMS // 2} purged {CLAIMS // 2}"),
+    ("search NOT nothing", hits(range(1, CLAIMS, 2))),
+])
