@@ -15,3 +15,21 @@
 4. A search finds exactly the visible claims that match, oldest document first.
 5. A damaged folder is refused, and is left as it was found.
 6. A refused operation changes nothing.
+
+## Other rules
+- A segment is well formed only if its `T` lines are exactly those that its texts give. One with no
+  claims is never written, but is accepted.
+- These are `damaged journal`: an `M` record with no inputs, a `C` record whose SEG is `-` when COUNT
+  isn't 0 or the other way round, and a live segment at or above the next segment number.
+- Opening checks the journal, then each live segment by ascending number, then how they fit
+  together, and reports the first breach.
+- Once number 2^63-1 has been used, a checkpoint writes 2^63 as the next number.
+- A listed segment number above 2^63-1 is well formed and not live, so it gives `unknown`.
+- A `merge end` that gets `error full` leaves the merge open. That check comes before the wait for
+  the worker, and an empty output needs no number.
+- `merge drop` and the end of input delete the merge's temporary file.
+- A subfolder is never deleted, even if it has a segment's or a temporary file's name. A write that
+  needs that name fails with `storage`.
+- Failing to delete a file, to read standard input or to write a reply is `storage`, exit 4.
+- A CR is no line end: it belongs to the last field. The line limit doesn't count the LF.
+- Any one argument is FOLDER, even one that begins with a hyphen.
