@@ -127,14 +127,7 @@ fn remove_segments(edit segments: Map<Int, List<Int>>, numbers: [Int]) {
     segments.get(number) == if numbers.has(number) { none } else { (old segments).get(number) }
   }
 
-  for at, removed in numbers {
-    invariant every number: Int {
-      segments.get(number)
-        == if numbers[..at].has(number) { none } else { (old segments).get(number) }
-    }
-
-    segments.swap_remove(removed)
-  }
+  for removed in numbers { segments.swap_remove(removed) }
 }
 
 pub spec fn Layout.is_valid_merge(self, inputs: [Int], purged: Set<Int>) -> Bool {
@@ -192,7 +185,6 @@ pub fn has_repeat(numbers: [Int]) -> Bool {
 
   var seen = Set<Int>()
   for at, number in numbers {
-    invariant are_distinct(numbers[..at])
     invariant every other: Int { seen.has(other) == numbers[..at].has(other) }
 
     if not seen.add(number) { return true }

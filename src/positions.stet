@@ -24,6 +24,7 @@ pub fn phrase_starts(lists: [[Position]]) -> List<Position> {
 
   var starts = copy lists[0]
   for offset in 1..lists.size {
+    // `starts` is the answer for the phrase's first `offset` words.
     invariant if every list in lists { is_ascending(list) } {
       is_ascending(starts) and every start: Int {
         includes(starts, start) == every i in 0..offset { includes(lists[i], start + i) }
