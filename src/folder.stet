@@ -95,6 +95,7 @@ fn repair(path: Path, names: [Text], catalog: Catalog, journal_size: Size) -> Fo
 
 // Writes a commit (R6).
 pub fn Folder.commit(edit self, plan: CommitPlan) {
+  claim before Folder.rename_flushed(_, _, _) { write_flushed returned _ }
   claim before append(_, _) {
     plan.record.segment is none or (write_flushed returned _ and Folder.rename_flushed returned _)
   }
@@ -125,7 +126,7 @@ pub fn MergeFile.remove(self) { io.remove("{@folder}/{@name}", durable: false) }
 // Puts a merge's output, which has been written, in place of its inputs (R9).
 pub fn Folder.end_merge(edit self, written: MergeFile, record: journal.Merge) {
   claim before append(_, _) { record.output is none or Folder.rename_flushed returned _ }
-  claim before Folder.remove_segment(_, _) { append returned _ }
+  claim before io.remove(_, _) { append returned _ }
   claim if succeeds { append returned _ }
 
   file = @take_journal()
@@ -142,6 +143,9 @@ fn Folder.remove_segment(self, number: Int) {
 
 // Replaces the journal by one record (R10).
 pub fn Folder.checkpoint(edit self, take snapshot: journal.Snapshot) {
+  claim before Folder.rename_flushed(_, _, _) { write_flushed returned _ }
+  claim if succeeds { Folder.rename_flushed returned _ }
+
   _ = @take_journal()
   write_flushed("{@path}/journal.tmp", journal.Record.snapshot(snapshot).line())
   @rename_flushed("journal.tmp", "journal")
