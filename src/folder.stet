@@ -22,9 +22,9 @@ pub fn Damage.message(self) -> Text {
   }
 }
 
-// A change takes the journal out, and only puts it back if it succeeds. After a failure the disk
-// may be ahead of memory, so no other change may be made until the folder is opened again.
-pub type Folder { path: Path, journal: io.File? }
+// `is_changing` stays set if a change fails. The disk may then be ahead of memory, so no other
+// change may be made until the folder is opened again.
+pub type Folder { path: Path, is_changing: Bool = false }
 
 fn segment_name(number: Int) -> Text { "seg-{number}" }
 
@@ -49,13 +49,13 @@ pub fn open(path: Path) -> (Folder, Catalog) {
   }
 
   names = io.list(path).filter(entry => entry.stat.kind is not :folder).map(entry => entry.name)
-  (catalog, journal_size) = load(path, names)
-  (repair(path, names, catalog, journal_size), catalog)
+  (catalog, records) = load(path, names)
+  (repair(path, names, catalog, records), catalog)
 }
 
-// Returns the committed state, and the size of the journal's complete records.
-fn load(path: Path, names: [Text]) -> (Catalog, Size) uses files.read {
-  records = io.read("{path}/journal") catch io.Error { reason: :missing, .. } {
+// Returns the committed state, and the journal's complete records.
+fn load(path: Path, names: [Text]) -> (Catalog, List<u8>) uses files.read {
+  var records = io.read("{path}/journal") catch io.Error { reason: :missing, .. } {
     if names.any(name => is_segment_name(name)) { fail Damage.missing_journal }
     []
   }
@@ -70,27 +70,45 @@ fn load(path: Path, names: [Text]) -> (Catalog, Size) uses files.read {
     segments[number] = Frozen.of(Segment.decode(file) else fail Damage.damaged_segment(number))
   }
 
-  (Catalog.checked(state.used, segments, state.dead) else fail Damage.damaged_journal, state.size)
+  records.truncate(state.size)
+  (Catalog.checked(state.used, segments, state.dead) else fail Damage.damaged_journal, records)
 }
 
 // Cuts a torn record off the journal, and deletes what unfinished work left behind.
-fn repair(path: Path, names: [Text], catalog: Catalog, journal_size: Size) -> Folder {
-  // A killed run may have left the folder's name, the journal's name or a record unflushed. They
-  // are flushed here, before a file is deleted or a reply is given on the strength of them.
+fn repair(path: Path, names: [Text], catalog: Catalog, records: [u8]) -> Folder {
+  for name in names {
+    if is_temporary_name(name) { io.remove("{path}/{name}", durable: false) }
+  }
+
+  // An earlier run may have left the folder's name or a record unflushed. They are flushed here,
+  // before a segment is deleted or a reply is given on the strength of them.
   io.sync_parent(path)
+  if not records.is_empty() { renew_journal(path, records) }
   file = io.open_to_write("{path}/journal")
-  if file.size() > journal_size { file.resize(journal_size) }
+  if file.size() > records.size { file.resize(records.size) }
   file.sync()
 
   live = Set.of(catalog.layout.segments.keys().map(segment_name))
   for name in names {
-    if is_temporary_name(name) or (is_segment_name(name) and not live.has(name)) {
-      io.remove("{path}/{name}", durable: false)
-    }
+    if is_segment_name(name) and not live.has(name) { io.remove("{path}/{name}", durable: false) }
   }
 
   io.sync(path)
-  Folder { path, journal: file }
+  Folder { path }
+}
+
+// Replaces the journal by a copy. A record whose flush failed, and that wasn't cut off, still reads
+// back, but no later flush of that file saves it. With no room for a copy the journal stays, so
+// that an index on a full disk can still be searched.
+fn renew_journal(path: Path, records: [u8]) {
+  write_flushed("{path}/journal.tmp", records, replacing: "{path}/journal") catch io.Error {
+    reason: :full | :too_large | :exists,
+    ..,
+  } {
+    return
+  }
+
+  io.rename("{path}/journal.tmp", "{path}/journal", durable: false)
 }
 
 // Writes a commit (R6).
@@ -102,14 +120,14 @@ pub fn Folder.commit(edit self, plan: CommitPlan) {
 
   claim if succeeds { append returned _ }
 
-  file = @take_journal()
+  @begin_change()
   if plan.record.segment is some(number) {
     write_flushed("{@path}/commit.tmp", plan.segment.encode())
     @rename_flushed("commit.tmp", segment_name(number))
   }
 
-  append(file, :commit(plan.record))
-  @journal = file
+  append("{@path}/journal", :commit(plan.record))
+  @is_changing = false
 }
 
 // Where a merge's worker writes its output, apart from the Folder.
@@ -129,11 +147,11 @@ pub fn Folder.end_merge(edit self, written: MergeFile, record: journal.Merge) {
   claim before io.remove(_, _) { append returned _ }
   claim if succeeds { append returned _ }
 
-  file = @take_journal()
+  @begin_change()
   if record.output is some(number) { @rename_flushed(written.name, segment_name(number)) }
-  append(file, :merge(record))
+  append("{@path}/journal", :merge(record))
   for input in record.inputs { @remove_segment(input) }
-  @journal = file
+  @is_changing = false
 }
 
 // This needs no flush. If a power cut brings the file back, the next opening deletes it.
@@ -146,14 +164,16 @@ pub fn Folder.checkpoint(edit self, take snapshot: journal.Snapshot) {
   claim before Folder.rename_flushed(_, _, _) { write_flushed returned _ }
   claim if succeeds { Folder.rename_flushed returned _ }
 
-  _ = @take_journal()
-  write_flushed("{@path}/journal.tmp", journal.Record.snapshot(snapshot).line())
+  @begin_change()
+  record = journal.Record.snapshot(snapshot)
+  write_flushed("{@path}/journal.tmp", record.line(), replacing: "{@path}/journal")
   @rename_flushed("journal.tmp", "journal")
-  @journal = io.open_to_write("{@path}/journal", create: false)
+  @is_changing = false
 }
 
-fn Folder.take_journal(edit self) -> io.File {
-  @journal.take() else fail io.error("{@path}/journal", :closed)
+fn Folder.begin_change(edit self) {
+  if @is_changing { fail io.error(@path, :closed) }
+  @is_changing = true
 }
 
 // The folder is flushed, so that no record can outlast the name of the segment that it refers to.
@@ -165,11 +185,12 @@ fn Folder.rename_flushed(self, from: Str, to: Str) {
   io.sync(@path)
 }
 
-fn write_flushed(path: Path, contents: [u8]) {
+// The new file gets the permissions of `replacing`.
+fn write_flushed(path: Path, contents: [u8], replacing: Path? = none) {
   claim before io.File.sync(_) { io.File.add returned _ }
   claim if succeeds { io.File.sync returned _ }
 
-  file = io.create_new(path, replacing: none)
+  file = io.create_new(path, replacing)
   {
     file.add(contents)
     file.sync()
@@ -180,10 +201,11 @@ fn write_flushed(path: Path, contents: [u8]) {
   }
 }
 
-fn append(file: io.File, record: journal.Record) {
+fn append(path: Path, record: journal.Record) {
   claim before io.File.sync(_) { io.File.add returned _ }
   claim if succeeds { io.File.sync returned _ }
 
+  file = io.open_to_write(path, create: false)
   end = file.size()
   {
     file.add(record.line())

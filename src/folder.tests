@@ -115,3 +115,26 @@ test "a merge's inputs are deleted only once its record is flushed" {
     expect contents_of("journal") == journal_of(["C 1 1 2 -"]) and io.exists("db/seg-1")
   }
 }
+
+test "a record that was neither flushed nor cut off is safe once the folder has been reopened" {
+  var (folder, catalog) = open("db")
+  plan = catalog.plan_commit([claim_of("a true x")], [])
+  folder.commit(plan)
+  catalog.apply_commit(plan)
+
+  Disk.failing_syncs = 1
+  Disk.truncate_and_reopen.answer_next(:failed(:other))
+  expect folder.commit(catalog.plan_commit([], ["a"])) fails io.Error { .. }
+  expect not open("db").1.has("a")
+  Disk.restart(each(0..10))
+  expect not open("db").1.has("a")
+}
+
+test "a folder can be opened on a full disk" {
+  put("journal", journal_of(["C 1 1 1 -"]) + "torn")
+  put_segment(1, 1, ["a true x"])
+  Fs.free_bytes = 0
+  expect open("db").1.has("a")
+  expect contents_of("journal") == journal_of(["C 1 1 1 -"])
+  expect io.list_names("db") == ["journal", "seg-1"]
+}
