@@ -3,6 +3,7 @@ import random
 import server/scenarios {
   CommandResult, main_host, power_loss, read_file_bytes, run_command, write_file,
 }
+import sim { FaultKind }
 import ./main
 import ./model { Entry, Model, Step }
 import ./random_steps { draw_step, ids }
@@ -28,8 +29,8 @@ fn survey() -> List<Step> {
 
 // Runs the steps while Stet injects faults, and then reopens the folder. Its state has to be that
 // of the acknowledged steps, with or without the one that was under way (R18).
-fn check_recovery(steps: [Step]) {
-  run = simulate(() => run_command("db", input: input_of(steps)))
+fn check_recovery(steps: [Step], except: [FaultKind] = []) {
+  run = simulate(except: except, () => run_command("db", input: input_of(steps)))
   var model = Model()
   acknowledged = run.stdout.lines()
   for at, reply in acknowledged {
@@ -98,7 +99,10 @@ test "P6: whatever fails in a random session, each change is whole or absent" (s
     steps.push(step)
   }
 
-  with_machine(() => check_recovery(steps))
+  // Stet tries only so many faults for one input, which is about half of those in a session this
+  // long. So the session is run once for the kills and power cuts, and once for the disk's errors.
+  except = each<List<FaultKind>>([:error], [:crash, :power_loss])
+  with_machine(() => check_recovery(steps, except))
 }
 
 test "P7: a changed byte in a live segment stops the driver, and no file changes" with scenarios {
