@@ -28,10 +28,10 @@ fn survey() -> List<Step> {
 }
 
 // Runs the steps while Stet injects faults, and then reopens the folder. Its state has to be that
-// of the acknowledged steps, with or without the one that was under way (R18).
-fn check_recovery(steps: [Step], except: [FaultKind] = []) {
+// of the acknowledged steps, with or without the one that was under way (R18). `model` is what the
+// folder holds at the start.
+fn check_recovery(steps: [Step], except: [FaultKind] = [], take model: Model = Model()) {
   run = simulate(except: except, () => run_command("db", input: input_of(steps)))
-  var model = Model()
   acknowledged = run.stdout.lines()
   for at, reply in acknowledged {
     if steps[at] is :end_merge(name) and reply == "error storage" {
@@ -89,20 +89,43 @@ test "P6: whatever fails, a claim that's retracted during merges stays withdrawn
   ]))
 }
 
-test "P6: whatever fails in a random session, each change is whole or absent" (seed: u64)
-    with scenarios {
-  set_time_limit(120s)
-  var rng = random.new(seed), model = Model(), steps = List<Step>()
+fn draw_session(seed: u64, edit model: Model) -> List<Step> {
+  var rng = random.new(seed), steps = List<Step>()
   for _ in 0..40 {
     step = draw_step(edit rng, model.live_segments())
     _ = model.reply(step)
     steps.push(step)
   }
 
+  steps
+}
+
+test "P6: whatever fails in a random session, each change is whole or absent" (seed: u64)
+    with scenarios {
+  set_time_limit(120s)
+  var model = Model()
+  steps = draw_session(seed, edit model)
+
   // Stet tries only so many faults for one input, which is about half of those in a session this
   // long. So the session is run once for the kills and power cuts, and once for the disk's errors.
   except = each<List<FaultKind>>([:error], [:crash, :power_loss])
   with_machine(() => check_recovery(steps, except))
+}
+
+test "P6: whatever fails while a folder is being recovered, nothing is lost" (seed: u64)
+    with scenarios {
+  set_time_limit(120s)
+  var model = Model()
+  earlier = draw_session(seed, edit model)
+  model.reopen()
+  with_machine(() => {
+    expect run_command("db", input: input_of(earlier)).exit_code == 0
+
+    // These are what a kill can leave behind.
+    write_file("db/journal", concat([read_file_bytes("db/journal") else [], "1234abcd C"]))
+    for name in ["seg-99", "commit.tmp", "merge-m.tmp"] { write_file("db/{name}", "left over") }
+    check_recovery([:retract("a"), :commit], model: model)
+  })
 }
 
 test "P7: a changed byte in a live segment stops the driver, and no file changes" with scenarios {
