@@ -16,19 +16,17 @@ spec fn includes(positions: [Position], wanted: Int) -> Bool {
 // Returns where a phrase starts, given the positions of each of its words (P2).
 pub fn phrase_starts(lists: [[Position]]) -> List<Position> {
   require lists.size > 0
-  claim if every list in lists { is_ascending(list) } {
-    is_ascending(result) and every start: Int {
-      includes(result, start) == every i in 0..lists.size { includes(lists[i], start + i) }
-    }
+  proved require every list in lists { is_ascending(list) }
+  claim is_ascending(result)
+  claim every start: Int {
+    includes(result, start) == every i in 0..lists.size { includes(lists[i], start + i) }
   }
 
   var starts = copy lists[0]
   for offset in 1..lists.size {
     // `starts` is the answer for the phrase's first `offset` words.
-    invariant if every list in lists { is_ascending(list) } {
-      is_ascending(starts) and every start: Int {
-        includes(starts, start) == every i in 0..offset { includes(lists[i], start + i) }
-      }
+    invariant is_ascending(starts) and every start: Int {
+      includes(starts, start) == every i in 0..offset { includes(lists[i], start + i) }
     }
 
     starts = followed_by(starts, lists[offset], offset)

@@ -16,6 +16,25 @@ pub type Postings {
   pub readonly rows: List<Size> = [],
   pub readonly positions: List<Position> = [],
 }
+  claim @rows.size == @positions.size
+  claim every i in 0..@rows.size {
+    every j in 0..i { is_earlier(@rows[j], @positions[j], @rows[i], @positions[i]) }
+  }
+
+spec fn is_earlier(row: Int, position: Int, other_row: Int, other_position: Int) -> Bool {
+  row < other_row or (row == other_row and position < other_position)
+}
+
+spec fn Postings.ends_before(self, row: Int, position: Int) -> Bool {
+  every at in 0..@rows.size { is_earlier(@rows[at], @positions[at], row, position) }
+}
+
+fn Postings.push(edit self, row: Size, position: Position) {
+  proved require @ends_before(row, position)
+
+  @rows.push(row)
+  @positions.push(position)
+}
 
 pub type Segment {
   pub readonly documents: List<Document>,
@@ -26,17 +45,21 @@ pub type Segment {
 // Indexes documents, which have to be in ascending order of number.
 pub fn Segment.new(take documents: List<Document>) -> Segment {
   require is_ascending(documents)
+  claim identical(result.documents, old documents)
 
   var postings = Map<Text, Postings>(), rows_by_verdict = [BitSet(), BitSet(), BitSet(), BitSet()]
   for row, document in documents {
+    invariant every _, entry in postings { entry.ends_before(row, 0) }
+
     rows_by_verdict[Int(document.content.verdict)].add(row)
+    lowered = document.content.text.lower_ascii()
     var position = 0
-    words.each_word(document.content.text, word => {
-      edit entry = postings.get_or_insert(word, Postings {})
-      entry.rows.push(row)
-      entry.positions.push(Position(position))
+    for word in words.Runs(lowered) {
+      invariant position >= 0 and every _, entry in postings { entry.ends_before(row, position) }
+
+      postings.get_or_insert(word, Postings {}).push(row, Position(position))
       position += 1
-    })
+    }
   }
 
   Segment { documents, postings, rows_by_verdict }
@@ -51,6 +74,8 @@ pub fn Segment.document_numbers(self) -> List<Int> { @documents.map(document => 
 pub fn Segment.rows_with(self, verdict: Verdict) -> read BitSet { @rows_by_verdict[Int(verdict)] }
 
 pub fn Postings.positions_in(self, row: Size) -> [Position] {
+  claim positions.is_ascending(result)
+
   start = @rows.partition_point(other => other < row)
   @positions[start..@rows.partition_point(other => other <= row)]
 }
