@@ -9,7 +9,7 @@ pub spec fn is_ascending(positions: [Position]) -> Bool {
   }
 }
 
-spec fn includes(positions: [Position], wanted: Int) -> Bool {
+pub spec fn includes(positions: [Position], wanted: Int) -> Bool {
   any position in positions { position == wanted }
 }
 

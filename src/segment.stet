@@ -10,6 +10,10 @@ const header = "segment 1\n"
 
 pub data Document { number: Int, content: Claim }
 
+pub spec fn Document.has_word_at(self, word: Str, position: Int) -> Bool {
+  words.words_in(@content.text).get(position) == some(word.bytes)
+}
+
 // Every occurrence of one word, by row and then by position. A row is an index into a segment's
 // documents, and is repeated for each of its positions.
 pub type Postings {
@@ -25,12 +29,23 @@ spec fn is_earlier(row: Int, position: Int, other_row: Int, other_position: Int)
   row < other_row or (row == other_row and position < other_position)
 }
 
+pub spec fn Postings.has(self, row: Int, position: Int) -> Bool {
+  any at in 0..@rows.size {
+    @rows[at] == row and @positions.get(at) is some(p) and p == position
+  }
+}
+
 spec fn Postings.ends_before(self, row: Int, position: Int) -> Bool {
   every at in 0..@rows.size { is_earlier(@rows[at], @positions[at], row, position) }
 }
 
 fn Postings.push(edit self, row: Size, position: Position) {
   proved require @ends_before(row, position)
+  claim every r: Int {
+    every p: Int {
+      @has(r, p) == ((old self).has(r, p) or (r == row and p == position))
+    }
+  }
 
   @rows.push(row)
   @positions.push(position)
@@ -41,6 +56,44 @@ pub type Segment {
   pub readonly postings: Map<Text, Postings>,
   rows_by_verdict: [BitSet; 4],
 }
+  claim every i in 0..@documents.size {
+    every j in 0..i { @documents[j].number < @documents[i].number }
+  }
+  // The postings have every word of every document, and nothing else.
+  claim indexes(@postings, @documents, @documents.size, 0)
+  claim indexes_verdicts(@rows_by_verdict, @documents)
+
+pub spec fn is_posted(postings: Map<Text, Postings>, word: Str, row: Int, position: Int) -> Bool {
+  postings.get(word) is some(entry) and entry.has(row, position)
+}
+
+// Says whether the postings are those of the words that come before this row and position.
+spec fn indexes(
+  postings: Map<Text, Postings>,
+  documents: [Document],
+  end_row: Int,
+  end_position: Int,
+) -> Bool {
+  every word: Text {
+    every row: Int {
+      every position: Int {
+        is_posted(postings, word, row, position)
+          == (is_earlier(row, position, end_row, end_position)
+            and 0 <= row < documents.size
+            and documents[row].has_word_at(word, position))
+      }
+    }
+  }
+}
+
+spec fn indexes_verdicts(rows_by_verdict: [BitSet; 4], documents: [Document]) -> Bool {
+  every verdict: Verdict {
+    every row: Int {
+      rows_by_verdict[Int(verdict)].has(row)
+        == (0 <= row < documents.size and documents[row].content.verdict == verdict)
+    }
+  }
+}
 
 // Indexes documents, which have to be in ascending order of number.
 pub fn Segment.new(take documents: List<Document>) -> Segment {
@@ -50,12 +103,17 @@ pub fn Segment.new(take documents: List<Document>) -> Segment {
   var postings = Map<Text, Postings>(), rows_by_verdict = [BitSet(), BitSet(), BitSet(), BitSet()]
   for row, document in documents {
     invariant every _, entry in postings { entry.ends_before(row, 0) }
+    invariant indexes(postings, documents, row, 0)
+    invariant indexes_verdicts(rows_by_verdict, documents[..row])
 
     rows_by_verdict[Int(document.content.verdict)].add(row)
     lowered = document.content.text.lower_ascii()
+    spec all = words.words_in(document.content.text)
     var position = 0
     for word in words.Runs(lowered) {
       invariant position >= 0 and every _, entry in postings { entry.ends_before(row, position) }
+      invariant position <= all.size and _rest.remaining() == all[position..]
+      invariant indexes(postings, documents, row, position)
 
       postings.get_or_insert(word, Postings {}).push(row, Position(position))
       position += 1
@@ -71,10 +129,17 @@ fn is_ascending(documents: [Document]) -> Bool {
 
 pub fn Segment.document_numbers(self) -> List<Int> { @documents.map(document => document.number) }
 
-pub fn Segment.rows_with(self, verdict: Verdict) -> read BitSet { @rows_by_verdict[Int(verdict)] }
+pub fn Segment.rows_with(self, verdict: Verdict) -> read BitSet {
+  claim every row, document in @documents {
+    result.has(row) == (document.content.verdict == verdict)
+  }
+
+  @rows_by_verdict[Int(verdict)]
+}
 
 pub fn Postings.positions_in(self, row: Size) -> [Position] {
   claim positions.is_ascending(result)
+  claim every position: Int { positions.includes(result, position) == @has(row, position) }
 
   start = @rows.partition_point(other => other < row)
   @positions[start..@rows.partition_point(other => other <= row)]
