@@ -69,7 +69,7 @@ pub data Occurrences { starts: List<Position>, length: Length }
 pub type Length = Size where it > 0
 
 // R14, for a phrase of `length` words at `first` and another at `second`.
-spec fn is_before(first: Int, length: Int, second: Int, max_gap: Int) -> Bool {
+pub spec fn is_before(first: Int, length: Int, second: Int, max_gap: Int) -> Bool {
   end = first + length - 1
   0 <= second - end - 1 <= max_gap
 }

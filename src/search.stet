@@ -2,23 +2,82 @@
 import bitset { BitSet }
 import ./positions { Occurrences }
 import ./query { Phrase, Proximity, Query }
-import ./segment { Postings, Segment }
+import ./segment { Document, Postings, Segment }
+
+// What a query means (R14, R15). This reads only the claim's own text and verdict.
+pub spec fn matches(document: Document, query: Query) -> Bool {
+  match query {
+    :all_of(parts) => every part in parts { matches(document, part) }
+    :any_of(parts) => any part in parts { matches(document, part) }
+    :negation(inner) => not matches(document, inner)
+    :verdict(verdict) => document.content.verdict == verdict
+    :phrase(phrase) => has_phrase(document, phrase)
+    :near(left, proximity, right) => has_near(document, left, proximity, right)
+  }
+}
+
+spec fn occurs_at(document: Document, phrase: Phrase, start: Int) -> Bool {
+  every offset, word in phrase { document.has_word_at(word, start + offset) }
+}
+
+spec fn has_phrase(document: Document, phrase: Phrase) -> Bool {
+  any start: Int { occurs_at(document, phrase, start) }
+}
+
+spec fn has_near(document: Document, left: Phrase, proximity: Proximity, right: Phrase) -> Bool {
+  any l: Int {
+    any r: Int {
+      occurs_at(document, left, l)
+        and occurs_at(document, right, r)
+        and (positions.is_before(l, left.size, r, proximity.max_gap)
+          or (not proximity.is_ordered
+            and positions.is_before(r, right.size, l, proximity.max_gap)))
+    }
+  }
+}
 
 // Returns the rows of the documents that match, in ascending order.
 pub fn matching_rows(segment: Segment, query: Query) -> List<Size> {
+  claim every row in result { row < segment.documents.size }
+  claim every row, document in segment.documents { result.has(row) == matches(document, query) }
+  claim every i in 0..result.size {
+    every j in 0..i { result[j] < result[i] }
+  }
+
   select(segment, query, among: BitSet().complement(segment.documents.size)).list()
 }
 
 // Returns the rows of `among` that match. Each part of an AND or an OR only looks at the rows that
 // the earlier parts left undecided.
 fn select(segment: Segment, query: Query, take among: BitSet) -> BitSet {
+  claim every row: Int { not result.has(row) or (old among).has(row) }
+  claim every row, document in segment.documents {
+    result.has(row) == ((old among).has(row) and matches(document, query))
+  }
+
   if among.is_empty() { return among }
 
   match query {
-    :all_of(parts) => for part in parts { among = select(segment, part, among) }
+    :all_of(parts) => for at, part in parts {
+      invariant every row: Int { not among.has(row) or (old among).has(row) }
+      invariant every row, document in segment.documents {
+        among.has(row)
+          == ((old among).has(row) and every i in 0..at { matches(document, parts[i]) })
+      }
+
+      among = select(segment, part, among)
+    }
     :any_of(parts) => {
       var undecided = copy among
-      for part in parts { undecided.remove_all(select(segment, part, copy undecided)) }
+      for at, part in parts {
+        invariant every row, document in segment.documents {
+          undecided.has(row)
+            == (among.has(row) and every i in 0..at { not matches(document, parts[i]) })
+        }
+
+        undecided.remove_all(select(segment, part, copy undecided))
+      }
+
       among.remove_all(undecided)
     }
     :negation(inner) => among.remove_all(select(segment, inner, copy among))
@@ -31,9 +90,14 @@ fn select(segment: Segment, query: Query, take among: BitSet) -> BitSet {
 }
 
 fn select_phrase(segment: Segment, phrase: Phrase, among: BitSet) -> BitSet {
+  claim every row: Int { not result.has(row) or among.has(row) }
+  claim every row, document in segment.documents {
+    result.has(row) == (among.has(row) and has_phrase(document, phrase))
+  }
+
   found = look_up(segment, phrase) else return BitSet()
   if phrase.size == 1 { return rows_where(found.rarest(), among, _ => true) }
-  rows_where(found.rarest(), among, row => found.occurrences_in(row).starts.size > 0)
+  rows_where(found.rarest(), among, row => found.is_in(row))
 }
 
 fn select_near(
@@ -43,25 +107,29 @@ fn select_near(
   right: Phrase,
   among: BitSet,
 ) -> BitSet {
+  claim every row: Int { not result.has(row) or among.has(row) }
+  claim every row, document in segment.documents {
+    result.has(row) == (among.has(row) and has_near(document, left, proximity, right))
+  }
+
   first = look_up(segment, left) else return BitSet()
   second = look_up(segment, right) else return BitSet()
   rarer = if first.rarest().size <= second.rarest().size { first.rarest() } else { second.rarest() }
-  rows_where(
-    rarer,
-    among,
-    row => positions.are_near(
-      first.occurrences_in(row),
-      second.occurrences_in(row),
-      proximity.max_gap,
-      proximity.is_ordered,
-    ),
-  )
+  rows_where(rarer, among, row => first.is_near(second, proximity, row))
 }
 
 // Returns the candidates that are in `among` and pass the test. Repeats are tested only once.
 fn rows_where(candidates: [Size], among: BitSet, passes: fn(Size) -> Bool) -> BitSet {
+  claim every row: Size {
+    result.has(row) == (candidates.has(row) and among.has(row) and passes(row))
+  }
+
   var rows = BitSet()
   for at, row in candidates {
+    invariant every other: Size {
+      rows.has(other) == (candidates[..at].has(other) and among.has(other) and passes(other))
+    }
+
     if at > 0 and candidates[at - 1] == row { continue }
     if among.has(row) and passes(row) { rows.add(row) }
   }
@@ -70,21 +138,78 @@ fn rows_where(candidates: [Size], among: BitSet, passes: fn(Size) -> Bool) -> Bi
 }
 
 // The postings of each word of a phrase.
-type PhrasePostings { segment: read Segment, words: List<read Postings> } where words.size > 0
+type PhrasePostings { segment: read Segment, phrase: ProofOnly<Phrase>, words: List<read Postings> }
+  where words.size > 0
+  claim @words.size == @phrase.size and every at, word in @phrase {
+    @segment.postings.get(word) is some(entry) and identical(entry, @words[at])
+  }
 
 // Returns none if the segment lacks one of the words.
 fn look_up(segment: Segment, phrase: Phrase) -> PhrasePostings? {
+  claim if result is some(found) {
+    identical(found.segment, segment) and found.phrase == phrase
+  } else {
+    every document in segment.documents { not has_phrase(document, phrase) }
+  }
+
   var words = List<read Postings>()
   for word in phrase { words.push(try segment.postings.get(word)) }
-  PhrasePostings { segment, words }
+  PhrasePostings { segment, phrase: proof_only(phrase), words }
 }
 
 // Returns the rows of the least common word, which are the only ones that can hold the phrase.
 fn PhrasePostings.rarest(self) -> [Size] {
+  claim every row, document in @segment.documents {
+    if has_phrase(document, @phrase) { result.has(row) }
+  }
+
+  claim if @phrase.size == 1 {
+    every row, document in @segment.documents {
+      if result.has(row) { has_phrase(document, @phrase) }
+    }
+  }
+
+  prove if @phrase.size == 1 {
+    every at, row in @words[0].rows {
+      @words[0].has(row, @words[0].positions[at])
+        and segment.is_posted(@segment.postings, @phrase[0], row, @words[0].positions[at])
+        and row < @segment.documents.size
+        and occurs_at(@segment.documents[row], @phrase, @words[0].positions[at])
+    }
+  }
+
   (@words.min_by(word => word.rows.size) else panic("a phrase has a word")).rows
 }
 
+fn PhrasePostings.is_in(self, row: Size) -> Bool {
+  claim if @segment.documents.get(row) is some(document) { result == has_phrase(document, @phrase) }
+
+  starts = @occurrences_in(row).starts
+  prove if starts.size > 0 { positions.includes(starts, starts[0]) }
+  starts.size > 0
+}
+
+fn PhrasePostings.is_near(self, other: PhrasePostings, proximity: Proximity, row: Size) -> Bool {
+  claim if identical(@segment, other.segment) and @segment.documents.get(row) is some(document) {
+    result == has_near(document, @phrase, proximity, other.phrase)
+  }
+
+  positions.are_near(
+    @occurrences_in(row),
+    other.occurrences_in(row),
+    proximity.max_gap,
+    proximity.is_ordered,
+  )
+}
+
 fn PhrasePostings.occurrences_in(self, row: Size) -> Occurrences {
+  claim result.length == @words.size
+  claim if @segment.documents.get(row) is some(document) {
+    every start: Int {
+      positions.includes(result.starts, start) == occurs_at(document, @phrase, start)
+    }
+  }
+
   length = @words.size
 
   // A word takes at least a byte. Without this, a huge phrase would be slow even on short claims.

@@ -5,6 +5,8 @@ fn is_word_byte(byte: u8) -> Bool { byte is 'a'..='z' | 'A'..='Z' | '0'..='9' | 
 
 // R11: the words are the maximal runs of ASCII letters, ASCII digits and code points above U+007F.
 pub spec fn runs_in(bytes: [u8]) -> [[u8]] {
+  claim result.size <= bytes.size
+
   bytes.split_where(byte => is_separator(byte)).filter(run => run.size > 0)
 }
 
