@@ -15,6 +15,8 @@ pub type Layout {
   claim shares_no_document(@segments)
   // A number that's above the counters is fresh.
   claim is_within(@segments, @used)
+  // A dead document is still stored, so a new one is never born dead.
+  claim every document in @dead { stores(@segments, document) }
 
 pub spec fn shares_no_document(segments: Map<Int, List<Int>>) -> Bool {
   every a, in_a in segments {
@@ -26,12 +28,16 @@ pub spec fn shares_no_document(segments: Map<Int, List<Int>>) -> Bool {
 
 pub spec fn is_within(segments: Map<Int, List<Int>>, used: Counters) -> Bool {
   every number, documents in segments {
-    number <= used.segment and every document in documents { document <= used.document }
+    0 < number <= used.segment and every document in documents { 0 < document <= used.document }
   }
 }
 
+pub spec fn stores(segments: Map<Int, List<Int>>, document: Int) -> Bool {
+  any _, documents in segments { documents.has(document) }
+}
+
 pub spec fn Layout.is_visible(self, document: Int) -> Bool {
-  not @dead.has(document) and any _, documents in @segments { documents.has(document) }
+  not @dead.has(document) and stores(@segments, document)
 }
 
 // Returns none unless the numbers agree with each other, as R16 asks.
@@ -40,8 +46,22 @@ pub fn Layout.checked(
   take segments: Map<Int, List<Int>>,
   take dead: Set<Int>,
 ) -> Layout? {
+  claim (result is not none)
+    == (shares_no_document(old segments)
+      and is_within(old segments, used)
+      and every document in old dead { stores(old segments, document) })
+  claim if result is some(layout) {
+    layout.used == used
+      and identical(layout.segments, old segments)
+      and identical(layout.dead, old dead)
+  }
+
   var stored = Set<Int>()
   for number, documents in segments {
+    invariant every document in stored {
+      any a, in_a in segments { not _rest.has(a) and in_a.has(document) }
+    }
+
     invariant every a, in_a in segments {
       _rest.has(a) or every document in in_a {
         stored.has(document)
@@ -49,8 +69,11 @@ pub fn Layout.checked(
       }
     }
 
-    if number > used.segment { return none }
-    if documents.any(document => document > used.document or stored.has(document)) { return none }
+    if not (0 < number <= used.segment) { return none }
+    if documents.any(document => not (0 < document <= used.document) or stored.has(document)) {
+      return none
+    }
+
     stored.extend(documents)
   }
 
@@ -66,6 +89,22 @@ pub fn Counters.can_commit(self, added: Size) -> Bool {
 // Puts the next `added` documents in the next segment, and makes the retracted ones dead (R4).
 pub fn Layout.commit(edit self, added: Size, retracted: [Int]) {
   require @used.can_commit(added)
+  proved require every document in retracted { stores(@segments, document) }
+  claim @used.commit == old @used.commit + 1 and @used.document == old @used.document + added
+  claim @used.segment == old @used.segment + Int(added > 0)
+  claim every document: Int {
+    @dead.has(document) == ((old @dead).has(document) or retracted.has(document))
+  }
+
+  claim every number: Int {
+    if added > 0 and number == @used.segment {
+      @segments.get(number) is some(documents)
+        and documents.size == added
+        and every at, document in documents { document == old @used.document + 1 + at }
+    } else {
+      @segments.get(number) == (old @segments).get(number)
+    }
+  }
 
   // Of the documents that were there, it hides the retracted ones, and changes no other.
   claim every document: Int {
@@ -106,6 +145,16 @@ pub fn Layout.install_merge(edit self, inputs: [Int], purged: Set<Int>, output: 
       } else {
         output == number or @segments.get(number) == (old @segments).get(number)
       }
+    }
+  }
+
+  // The output holds just what's kept, and uses a number only if that's something.
+  claim @used.commit == old @used.commit and @used.document == old @used.document
+  claim if (old self).kept_by_merge(inputs, purged) is some(kept) {
+    if kept.is_empty() {
+      result and @used.segment == old @used.segment
+    } else if output is some(number) {
+      result and @used.segment == number and @segments.get(number) == kept
     }
   }
 

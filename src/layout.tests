@@ -55,4 +55,5 @@ test "numbers that disagree make no layout" {
   expect Layout.checked(Counters { ..used, segment: 1 }, segments, dead) is none
   expect Layout.checked(used, Map.of_pairs([(1, [1, 2]), (2, [2, 3])]), dead) is none
   expect Layout.checked(used, segments, Set.of([4])) is none
+  expect Layout.checked(used, Map.of_pairs([each((0, [1]), (1, [0]))]), Set()) is none
 }
