@@ -9,6 +9,10 @@ pub type Batch {
   // The IDs whose committed documents are to be made dead. They may be among the additions too.
   pub readonly retracted: Set<Text> = Set(),
 }
+  claim every id, addition in @additions { addition.content.id == id }
+
+// The claim that's queued under this ID.
+pub spec fn Batch.addition(self, id: Str) -> Claim? { (try @additions.get(id)).content }
 
 pub fn Batch.new() -> Batch { Batch {} }
 
@@ -18,10 +22,19 @@ pub fn Batch.addition_count(self) -> Size { @additions.size }
 
 // Returns the additions that survive, in queue order.
 pub fn Batch.added(self) -> List<Claim> {
+  claim result.size == @addition_count() and result.all_distinct(content => content.id)
+  claim every content: Claim { result.has(content) == (@addition(content.id) == content) }
+
   var additions = @additions.values()
   additions.sort_by_int(addition => addition.turn)
   var added = List<Claim>()
-  for addition in take additions { added.push(addition.content) }
+  spec ordered = additions
+  for at, addition in take additions {
+    invariant added == ordered[..at].map(each => each.content)
+
+    added.push(addition.content)
+  }
+
   added
 }
 

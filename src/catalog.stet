@@ -2,6 +2,8 @@
 //
 // A change is made in two steps. Planning it changes nothing, and gives what has to be written.
 // Applying the plan comes once that is on the disk.
+part proofs/catalog
+
 import ./claims { Claim }
 import ./journal
 import ./layout { Counters, Layout }
@@ -17,6 +19,18 @@ pub type Catalog {
   live: Map<Int, Live> = Map(),      // by segment number, as in the layout
   places: Map<Text, Place> = Map(),  // by ID, for the visible claims
 }
+  // The live segments are those of the layout, with the same documents.
+  claim mirrors(@live, @layout.segments)
+  // Each place is that of a visible document with its ID, and each visible document has its place.
+  claim places_are_visible(@places, @live, @layout.dead)
+  claim visible_are_placed(@places, @live, @layout.dead)
+  claim counts_agree(@live, @layout.dead)
+
+// R1: a claim is visible when its document is in a live segment and isn't dead.
+pub spec fn Catalog.is_visible(self, document: Document) -> Bool {
+  not @layout.dead.has(document.number)
+    and any _, live in @live { live.segment.documents.has(document) }
+}
 
 pub data SegmentSummary { number: Int, visible: Size, stored: Size }
 
@@ -26,24 +40,89 @@ pub fn Catalog.checked(
   segments: Map<Int, Frozen<Segment>>,
   dead: Set<Int>,
 ) -> Catalog? {
-  documents = Map.of_pairs(segments.map((number, segment) => (number, segment.document_numbers())))
-  var catalog = Catalog { layout: try Layout.checked(used, documents, dead) }
-  for number, segment in segments { catalog.add_live(number, segment) }
+  var documents = Map<Int, List<Int>>()
+  for number, segment in segments {
+    invariant every n, _ in documents { segments.has(n) and not _rest.has(n) }
+    invariant every n, each in segments {
+      _rest.has(n) or (documents.get(n) is some(numbers) and each.value.has_numbers(numbers))
+    }
 
-  // An ID that's visible twice has only one place.
-  if catalog.places.size == catalog.summaries().sum(each => each.visible) { catalog } else { none }
+    documents[number] = segment.document_numbers()
+  }
+
+  checked = try Layout.checked(used, documents, dead)
+  var live = Map<Int, Live>(), places = Map<Text, Place>()
+  for number, segment in segments {
+    invariant every n, each in live {
+      not _rest.has(n) and segments.get(n) is some(s) and identical(s, each.segment)
+    }
+
+    invariant every n, _ in segments { _rest.has(n) or live.has(n) }
+    invariant places_are_visible(places, live, dead)
+    invariant visible_are_placed(places, live, dead)
+    invariant counts_agree(live, dead)
+
+    placed = places.size
+    visible = add_places(edit places, number, segment.value, dead)
+
+    // An ID that's visible twice has only one place.
+    if places.size != placed + visible { return none }
+    live[number] = Live { segment, visible }
+  }
+
+  Catalog { layout: checked, live, places }
 }
 
-// Takes in a segment that the layout already has, and points its visible IDs to it.
-fn Catalog.add_live(edit self, number: Int, take segment: Frozen<Segment>) {
+// Points a segment's visible IDs to it, and returns how many of its documents are visible.
+fn add_places(
+  edit places: Map<Text, Place>,
+  number: Int,
+  segment: Segment,
+  dead: Set<Int>,
+) -> Size {
+  claim result == count_visible(segment, dead)
+  claim has_added(places, old places, number, segment, segment.documents.size, dead)
+  claim (places.size == old places.size + result)
+    == are_new(old places, segment, segment.documents.size, dead)
+
   var visible = 0
   for row, document in segment.documents {
-    if @layout.dead.has(document.number) { continue }
-    @places[document.content.id] = Place { segment: number, row }
+    invariant visible == segment.documents[..row].count(each => not dead.has(each.number))
+    invariant has_added(places, old places, number, segment, row, dead)
+    invariant places.size <= old places.size + visible
+    invariant (places.size == old places.size + visible) == are_new(old places, segment, row, dead)
+
+    if dead.has(document.number) { continue }
+    places[document.content.id] = Place { segment: number, row }
     visible += 1
   }
 
-  @live[number] = Live { segment, visible }
+  visible
+}
+
+// Takes in a segment. Each of its visible IDs is new, or was in a segment that has been removed.
+fn add_live(
+  edit live: Map<Int, Live>,
+  edit places: Map<Text, Place>,
+  number: Int,
+  take segment: Frozen<Segment>,
+  dead: Set<Int>,
+) {
+  spec added = old segment.value
+  proved require has_room_for(live, places, number, segment.value, dead)
+  claim places_are_visible(places, live, dead) and visible_are_placed(places, live, dead)
+  claim counts_agree(live, dead)
+  claim every id: Text {
+    places.has(id) == ((old places).has(id) or not lacks_id(added, added.documents.size, id, dead))
+  }
+
+  claim live.get(number) is some(each) and identical(each.segment.value, added)
+  claim every other: Int {
+    other == number or identical(live.get(other), (old live).get(other))
+  }
+
+  visible = add_places(edit places, number, segment.value, dead)
+  live[number] = Live { segment, visible }
 }
 
 pub fn Catalog.has(self, id: Str) -> Bool { @places.has(id) }
@@ -97,6 +176,41 @@ pub type CommitPlan {
   retracted: List<Text>,
 }
 
+// Says whether the IDs are those of different visible claims, and the additions would leave no ID
+// visible twice.
+pub spec fn Catalog.accepts(self, added: [Claim], retracted: [Text]) -> Bool {
+  retracted.all_distinct(id => id)
+    and added.all_distinct(content => content.id)
+    and (every id in retracted { @has(id) })
+    and every content in added { not @has(content.id) or retracted.has(content.id) }
+}
+
+// Says whether the plan was made from this state.
+pub spec fn Catalog.has_planned(self, plan: CommitPlan) -> Bool {
+  used = @layout.used
+  documents = plan.segment.documents
+  plan.record.number == used.commit + 1
+    and plan.record.count == documents.size
+    and (if plan.record.segment is some(number) {
+      documents.size > 0 and number == used.segment + 1
+    } else {
+      documents.size == 0
+    })
+    and (every row, document in documents { document.number == used.document + 1 + row })
+    and plan.record.dead.size == plan.retracted.size
+    and (every at, id in plan.retracted { @number_of(id) == plan.record.dead[at] })
+    and plan.retracted.all_distinct(id => id)
+    and documents.all_distinct(document => document.content.id)
+    and every document in documents {
+      not @has(document.content.id) or plan.retracted.has(document.content.id)
+    }
+}
+
+spec fn Catalog.number_of(self, id: Str) -> Int? {
+  place = try @places.get(id)
+  (try (try @live.get(place.segment)).segment.documents.get(place.row)).number
+}
+
 // Numbers the additions, and finds the documents of the retracted IDs (R4).
 pub fn Catalog.plan_commit(
   self,
@@ -104,6 +218,10 @@ pub fn Catalog.plan_commit(
   take retracted: List<Text>,
 ) -> CommitPlan {
   require @layout.used.can_commit(added.size)
+  proved require @accepts(added, retracted)
+  claim @has_planned(result)
+  claim result.retracted == old retracted
+  claim result.segment.documents.map(document => document.content) == old added
 
   used = @layout.used
   record = journal.Commit {
@@ -115,6 +233,10 @@ pub fn Catalog.plan_commit(
 
   var documents = List<Document>()
   for at, content in take added {
+    invariant documents.size == at and every row, document in documents {
+      document.number == used.document + 1 + row and document.content == (old added)[row]
+    }
+
     documents.push(Document { number: used.document + 1 + at, content })
   }
 
@@ -123,14 +245,47 @@ pub fn Catalog.plan_commit(
 
 pub fn Catalog.apply_commit(edit self, plan: CommitPlan) {
   require plan.record.number == @layout.used.commit + 1
+  proved require @has_planned(plan)
+
+  spec was = self
+  proof numbers_are_unique(self)
+  prove every at, number in plan.record.dead {
+    not @layout.dead.has(number) and not plan.record.dead[..at].has(number)
+  }
 
   @layout.commit(plan.segment.documents.size, plan.record.dead)
-  for id in plan.retracted {
+  for at, id in plan.retracted {
+    invariant every other: Text {
+      @places.get(other)
+        == if plan.retracted[..at].has(other) { none } else { was.places.get(other) }
+    }
+
+    invariant every number, _ in was.live { @live.has(number) }
+    invariant every number, each in @live {
+      was.live.get(number) is some(before)
+        and identical(before.segment, each.segment)
+        and each.visible == count_left(each.segment.value, was.layout.dead, plan.record.dead[..at])
+    }
+
+    prove every number, each in was.live {
+      count_left(each.segment.value, was.layout.dead, plan.record.dead[..at + 1])
+        == count_left(each.segment.value, was.layout.dead, plan.record.dead[..at])
+          - Int(number == was.places[id].segment)
+    } by {
+      hiding_one(each.segment.value, was.layout.dead, plan.record.dead, at)
+    }
+
     place = @places.swap_remove(id) else panic("a retracted ID is visible")
     @live[place.segment].visible -= 1
   }
 
-  if plan.record.segment is some(number) { @add_live(number, plan.segment) }
+  prove places_are_visible(@places, @live, @layout.dead)
+  prove visible_are_placed(@places, @live, @layout.dead)
+  if plan.record.segment is some(number) {
+    prove not @live.has(number)
+    prove are_new(@places, plan.segment.value, plan.segment.documents.size, @layout.dead)
+    add_live(edit @live, edit @places, number, plan.segment, @layout.dead)
+  }
 }
 
 // What a merge fixes when it begins (R7). It shares its input segments, and needs nothing else from
@@ -171,21 +326,102 @@ pub fn Catalog.merge_record(self, plan: MergePlan) -> journal.Merge? {
   journal.Merge { output, inputs: plan.inputs, purged: plan.purged.keys() }
 }
 
-// Says whether the layout would accept the merge, and would keep just the output's documents.
-pub fn Catalog.fits(self, plan: MergePlan, output: Segment) -> Bool {
-  @layout.kept_by_merge(plan.inputs, plan.purged) == output.document_numbers()
+// Says whether the layout would accept the merge, and the output has just the documents that it
+// would keep, as they are in the inputs.
+pub fn Catalog.fits(self, record: journal.Merge, output: Segment) -> Bool {
+  claim if result { @is_fit(record, output) }
+
+  number = if output.documents.is_empty() {
+    none
+  } else {
+    @layout.used.segment.checked_add(1) else return false
+  }
+
+  if record.output != number { return false }
+  kept = @layout.kept_by_merge(record.inputs, Set.of(record.purged)) else return false
+  if kept != output.document_numbers() { return false }
+  if not record.inputs.all(input => output.agrees_with(@live[input].segment.value)) { return false }
+
+  prove every document in output.documents { @is_in(record.inputs, document) } by {
+    prove kept.has(document.number)
+    prove @layout.is_in(record.inputs, document.number)
+  }
+
+  true
+}
+
+pub spec fn Catalog.is_fit(self, record: journal.Merge, output: Segment) -> Bool {
+  (if record.output is some(number) {
+    output.documents.size > 0 and number == @layout.used.segment + 1
+  } else {
+    output.documents.size == 0
+  })
+    and @layout.kept_by_merge(record.inputs, Set.of(record.purged)) is some(kept)
+    and output.has_numbers(kept)
+    and record.inputs.size > 0
+    and layout.are_distinct(record.inputs)
+    and (every input in record.inputs { @live.has(input) })
+    and (every number in record.purged {
+      @layout.dead.has(number) and @layout.is_in(record.inputs, number)
+    })
+    and every document: Document {
+      output.documents.has(document)
+        == (@is_in(record.inputs, document) and not record.purged.has(document.number))
+    }
+}
+
+spec fn Catalog.is_in(self, inputs: [Int], document: Document) -> Bool {
+  any input in inputs {
+    @live.get(input) is some(each) and each.segment.documents.has(document)
+  }
 }
 
 pub fn Catalog.apply_merge(edit self, record: journal.Merge, take output: Frozen<Segment>) {
+  proved require @is_fit(record, output.value)
+
+  claim every id: Text { @has(id) == (old self).has(id) }
+
   // A merge changes no document's visibility.
   claim every document: Int {
     @layout.is_visible(document) == (old @layout).is_visible(document)
   }
 
+  spec was = self
+  spec merged = output.value
+  proof merge_moves_places(self, record, merged)
   if not @layout.install_merge(record.inputs, Set.of(record.purged), record.output) {
     panic("the merge was checked with `fits`")
   }
 
-  for input in record.inputs { @live.swap_remove(input) }
-  if record.output is some(number) { @add_live(number, output) }
+  remove_live(edit @live, record.inputs)
+  proof purging_keeps_counts(@live, was.layout.dead, @layout.dead)
+  prove every id: Text {
+    lacks_id(merged, merged.documents.size, id, @layout.dead)
+      == lacks_id(merged, merged.documents.size, id, was.layout.dead)
+  }
+
+  prove visible_are_placed(@places, @live, @layout.dead)
+  prove every number, each in @live {
+    @layout.segments.get(number) is some(numbers) and each.segment.value.has_numbers(numbers)
+  }
+
+  prove every number, _ in @layout.segments { @live.has(number) or record.output == number }
+
+  if record.output is some(number) {
+    prove not was.live.has(number)
+    prove @layout.segments.get(number) is some(numbers) and merged.has_numbers(numbers)
+    add_live(edit @live, edit @places, number, output, @layout.dead)
+  }
+}
+
+fn remove_live(edit live: Map<Int, Live>, numbers: [Int]) {
+  claim every number: Int {
+    if numbers.has(number) {
+      not live.has(number)
+    } else {
+      identical(live.get(number), (old live).get(number))
+    }
+  }
+
+  for removed in numbers { live.swap_remove(removed) }
 }

@@ -48,8 +48,9 @@ test "an ID may be stored twice, but may only be visible once" {
 
 fn Catalog.end_merge(edit self, plan: MergePlan) {
   output = plan.build()
-  expect @fits(plan, output)
-  @apply_merge(@merge_record(plan) else panic("numbers are left"), Frozen.of(output))
+  record = @merge_record(plan) else panic("numbers are left")
+  expect @fits(record, output)
+  @apply_merge(record, Frozen.of(output))
 }
 
 test "a claim that's retracted during a merge is stored in the output, and stays hidden" {
@@ -70,7 +71,16 @@ test "a merge of dead claims leaves no segment" {
   expect catalog.counts() == "1:2/2" and catalog.layout.dead.is_empty()
 }
 
-test "an output that lacks a document doesn't fit" {
+test "an output that lacks a document, or has changed one, doesn't fit" {
   catalog = sample()
-  expect not catalog.fits(catalog.plan_merge([1]), segment_of(1, ["a true moon"]))
+  record = journal.Merge { output: 3, inputs: [1], purged: [] }
+  expect catalog.fits(record, segment_of(1, ["a true moon", "b false moon rocks"]))
+  expect not catalog.fits(record, segment_of(1, ["a true moon"]))
+  changed = each("x false moon rocks", "b true moon rocks", "b false moon")
+  expect not catalog.fits(record, segment_of(1, ["a true moon", changed]))
+}
+
+test "a record has to name the next segment exactly if there's an output" {
+  record = journal.Merge { output: each(none, some(2), some(4)), inputs: [2], purged: [] }
+  expect not sample().fits(record, segment_of(3, ["c mixed rocks"]))
 }

@@ -35,6 +35,12 @@ pub type Index {
   merges: Map<Name, OpenMerge> = Map(),  // by name
   busy: Set<Int> = Set(),                // the inputs of those merges
 }
+  // The pending changes can always be committed: only a visible ID is retracted, and one is only
+  // added again if it's retracted too.
+  claim every id in @batch.retracted { @catalog.has(id) }
+  claim every id: Text {
+    @batch.addition(id) is none or not @catalog.has(id) or @batch.retracted.has(id)
+  }
 
 // Fails with a `folder.Damage` if the files break R16.
 pub fn Index.open(path: Path) -> Index {
@@ -116,7 +122,7 @@ pub fn Index.end_merge(edit self, name: Name) -> Merged {
     @catalog.merge_record((@merges.get(name) else fail Refusal.unknown).plan) else fail Refusal.full
   merge = @remove_merge(name)
   output = workers.finish(merge.ticket) else fail MergeUnwritten {}
-  if not @catalog.fits(merge.plan, output.value) { panic("a merge's inputs are as it found them") }
+  if not @catalog.fits(record, output.value) { panic("a merge's inputs are as it found them") }
 
   @folder.end_merge(@folder.merge_file(name), record)
   @catalog.apply_merge(record, output)

@@ -127,7 +127,40 @@ fn is_ascending(documents: [Document]) -> Bool {
   every row in 1..documents.size { documents[row - 1].number < documents[row].number }
 }
 
-pub fn Segment.document_numbers(self) -> List<Int> { @documents.map(document => document.number) }
+pub spec fn Segment.has_numbers(self, numbers: [Int]) -> Bool {
+  numbers.size == @documents.size
+    and every row in 0..numbers.size { numbers[row] == @documents[row].number }
+}
+
+pub fn Segment.document_numbers(self) -> List<Int> {
+  claim @has_numbers(result)
+
+  @documents.map(document => document.number)
+}
+
+// Says whether the documents that have the same number in both segments are the same.
+pub fn Segment.agrees_with(self, other: Segment) -> Bool {
+  claim result == every theirs in other.documents {
+    every ours in @documents { ours.number != theirs.number or ours == theirs }
+  }
+
+  other.documents.all(theirs => if @find(theirs.number) is some(ours) {
+    ours == theirs
+  } else {
+    true
+  })
+}
+
+fn Segment.find(self, number: Int) -> read Document? {
+  claim if result is some(found) {
+    @documents.has(found) and found.number == number
+  } else {
+    every document in @documents { document.number != number }
+  }
+
+  document = try @documents.get(@documents.partition_point(each => each.number < number))
+  if document.number == number { document } else { none }
+}
 
 pub fn Segment.rows_with(self, verdict: Verdict) -> read BitSet {
   claim every row, document in @documents {
