@@ -28,8 +28,11 @@ pub type Catalog {
 
 // R1: a claim is visible when its document is in a live segment and isn't dead.
 pub spec fn Catalog.is_visible(self, document: Document) -> Bool {
-  not @layout.dead.has(document.number)
-    and any _, live in @live { live.segment.documents.has(document) }
+  @stores(document) and not @layout.dead.has(document.number)
+}
+
+pub spec fn Catalog.stores(self, document: Document) -> Bool {
+  any _, live in @live { live.segment.documents.has(document) }
 }
 
 pub data SegmentSummary { number: Int, visible: Size, stored: Size }
@@ -125,10 +128,23 @@ fn add_live(
   live[number] = Live { segment, visible }
 }
 
-pub fn Catalog.has(self, id: Str) -> Bool { @places.has(id) }
+pub fn Catalog.has(self, id: Str) -> Bool {
+  claim result == (@find(id) is not none)
+
+  @places.has(id)
+}
 
 // Returns the visible document that has this ID.
 pub fn Catalog.find(self, id: Str) -> read Document? {
+  claim never panics
+  claim if result is some(found) {
+    @is_visible(found) and @layout.is_visible(found.number) and found.content.id == id
+  }
+
+  claim every document: Document {
+    if @is_visible(document) and document.content.id == id { result == document }
+  }
+
   place = try @places.get(id)
   @live[place.segment].segment.documents[place.row]
 }
@@ -136,23 +152,85 @@ pub fn Catalog.find(self, id: Str) -> read Document? {
 // Returns the visible documents that match, by ascending number (R15).
 pub fn Catalog.search(self, query: Query) -> List<read Document> {
   // A withdrawn claim is never a hit.
-  claim every hit in result { not @layout.dead.has(hit.number) }
-  claim every at in 1..result.size { result[at - 1].number <= result[at].number }
+  claim every hit in result { @layout.is_visible(hit.number) }
+  claim every document: Document {
+    result.has(document) == (@is_visible(document) and search.matches(document, query))
+  }
 
+  // No hit comes twice.
+  claim every i in 0..result.size {
+    every j in 0..i { result[j].number < result[i].number }
+  }
+
+  proof numbers_are_unique(self)
   var hits = List<read Document>()
   for _, live in @live {
-    for row in search.matching_rows(live.segment.value, query) {
-      document = live.segment.documents[row]
-      if not @layout.dead.has(document.number) { hits.push(document) }
+    invariant hits.all_distinct(hit => hit.number)
+    invariant every document: Document {
+      hits.has(document)
+        == (not @layout.dead.has(document.number)
+          and search.matches(document, query)
+          and any number, each in @live {
+            not _rest.has(number) and each.segment.documents.has(document)
+          })
     }
+
+    add_hits(edit hits, live.segment.value, query, @layout.dead)
   }
 
   hits.sort_by(hit => hit.number)
   hits
 }
 
+fn add_hits(edit hits: List<read Document>, segment: Segment, query: Query, dead: Set<Int>) {
+  proved require hits.all_distinct(hit => hit.number)
+  proved require every hit in hits {
+    every document in segment.documents { hit.number != document.number }
+  }
+
+  from segment
+
+  claim every document: Document {
+    hits.has(document)
+      == ((old hits).has(document)
+        or (segment.documents.has(document)
+          and not dead.has(document.number)
+          and search.matches(document, query)))
+  }
+
+  claim hits.all_distinct(hit => hit.number)
+
+  rows = search.matching_rows(segment, query)
+  for at, row in rows {
+    invariant hits.all_distinct(hit => hit.number)
+    invariant every document: Document {
+      hits.has(document)
+        == ((old hits).has(document)
+          or (not dead.has(document.number)
+            and any i in 0..at { segment.documents[rows[i]] == document }))
+    }
+
+    document = segment.documents[row]
+    if not dead.has(document.number) { hits.push(document) }
+  }
+}
+
 // Returns the live segments by ascending number.
 pub fn Catalog.summaries(self) -> List<SegmentSummary> {
+  claim every number, _ in @layout.segments {
+    any summary in result { summary.number == number }
+  }
+
+  claim every summary in result {
+    @layout.segments.get(summary.number) is some(stored)
+      and summary.stored == stored.size
+      and summary.visible == stored.count(document => not @layout.dead.has(document))
+  }
+
+  claim every i in 0..result.size {
+    every j in 0..i { result[j].number < result[i].number }
+  }
+
   summaries = @live.map((number, live) => SegmentSummary {
     number,
     visible: live.visible,
@@ -173,7 +251,7 @@ pub fn Catalog.snapshot(self) -> journal.Snapshot {
 pub type CommitPlan {
   pub readonly record: journal.Commit,
   pub readonly segment: Frozen<Segment>,  // It has no documents if the commit only retracts.
-  retracted: List<Text>,
+  pub readonly retracted: List<Text>,
 }
 
 // Says whether the IDs are those of different visible claims, and the additions would leave no ID
@@ -247,12 +325,16 @@ pub fn Catalog.apply_commit(edit self, plan: CommitPlan) {
   require plan.record.number == @layout.used.commit + 1
   proved require @has_planned(plan)
 
-  spec was = self
-  proof numbers_are_unique(self)
-  prove every at, number in plan.record.dead {
-    not @layout.dead.has(number) and not plan.record.dead[..at].has(number)
+  // The documents that it hides are those of the retracted IDs.
+  claim every document: Document {
+    @is_visible(document)
+      == (plan.segment.documents.has(document)
+        or ((old self).is_visible(document) and not plan.retracted.has(document.content.id)))
   }
 
+  spec was = self
+  proof numbers_are_unique(self)
+  proof dead_are_retracted(self, plan)
   @layout.commit(plan.segment.documents.size, plan.record.dead)
   for at, id in plan.retracted {
     invariant every other: Text {
@@ -285,6 +367,11 @@ pub fn Catalog.apply_commit(edit self, plan: CommitPlan) {
     prove not @live.has(number)
     prove are_new(@places, plan.segment.value, plan.segment.documents.size, @layout.dead)
     add_live(edit @live, edit @places, number, plan.segment, @layout.dead)
+  }
+
+  prove every document in plan.segment.documents { not @layout.dead.has(document.number) }
+  prove every document: Document {
+    @stores(document) == (was.stores(document) or plan.segment.documents.has(document))
   }
 }
 
@@ -385,6 +472,8 @@ pub fn Catalog.apply_merge(edit self, record: journal.Merge, take output: Frozen
   claim every document: Int {
     @layout.is_visible(document) == (old @layout).is_visible(document)
   }
+
+  claim every document: Document { @is_visible(document) == (old self).is_visible(document) }
 
   spec was = self
   spec merged = output.value

@@ -111,6 +111,21 @@ proof fn numbers_are_unique(catalog: Catalog) {
   }
 }
 
+proof fn dead_are_retracted(catalog: Catalog, plan: CommitPlan) {
+  require catalog.has_planned(plan)
+  claim every at, number in plan.record.dead {
+    catalog.layout.is_visible(number) and not plan.record.dead[..at].has(number)
+  }
+
+  claim every document: Document {
+    if catalog.is_visible(document) {
+      plan.record.dead.has(document.number) == plan.retracted.has(document.content.id)
+    }
+  }
+
+  numbers_are_unique(catalog)
+}
+
 spec fn count_left(segment: Segment, dead: Set<Int>, hidden: [Int]) -> Int {
   segment.documents.count(
     document => not dead.has(document.number) and not hidden.has(document.number)
