@@ -134,6 +134,9 @@ pub fn Catalog.has(self, id: Str) -> Bool {
   @places.has(id)
 }
 
+// The visible claim that has this ID.
+pub spec fn Catalog.claim_of(self, id: Str) -> Claim? { (try @find(id)).content }
+
 // Returns the visible document that has this ID.
 pub fn Catalog.find(self, id: Str) -> read Document? {
   claim never panics

@@ -10,6 +10,8 @@ import ./claims { Claim, Name }
 import ./folder { Folder }
 import ./layout
 import ./query { Query }
+import ./search
+import ./segment { Document }
 import ./workers { Job, Ticket }
 
 pub table Refusal | word: Str {
@@ -41,6 +43,21 @@ pub type Index {
   claim every id: Text {
     @batch.addition(id) is none or not @catalog.has(id) or @batch.retracted.has(id)
   }
+  // Only a commit changes which claims are visible (R5), so a merge or a checkpoint never does.
+  claim every method except [commit] {
+    every document: Document {
+      @catalog.is_visible(document) == (old @catalog).is_visible(document)
+    }
+  }
+
+// The claim that has this ID now.
+pub spec fn Index.committed(self, id: Str) -> Claim? { @catalog.claim_of(id) }
+
+// The claim that would have this ID after a commit (R2).
+pub spec fn Index.upcoming(self, id: Str) -> Claim? {
+  if @batch.addition(id) is some(content) { return content }
+  if @batch.retracted.has(id) { none } else { @committed(id) }
+}
 
 // Fails with a `folder.Damage` if the files break R16.
 pub fn Index.open(path: Path) -> Index {
@@ -49,41 +66,115 @@ pub fn Index.open(path: Path) -> Index {
 }
 
 pub fn Index.add(edit self, take content: Claim) {
+  spec id = (old content).id
+  claim fails == ((old self).upcoming(id) is not none)
+  claim if fails { identical(self, old self) } else { @upcoming(id) == old content }
+  claim every other: Text {
+    other == id or @upcoming(other) == (old self).upcoming(other)
+  }
+
   is_committed = @catalog.has(content.id)
   if not @batch.add(content, is_committed) { fail Refusal.exists }
 }
 
 pub fn Index.retract(edit self, id: Name) {
+  claim fails == ((old self).upcoming(id) is none)
+  claim if fails { identical(self, old self) } else { @upcoming(id) is none }
+  claim every other: Text {
+    other == id or @upcoming(other) == (old self).upcoming(other)
+  }
+
   if not @batch.retract(id, @catalog.has(id)) { fail Refusal.unknown }
 }
 
 pub fn Index.revise(edit self, take content: Claim) {
+  spec id = (old content).id
+  claim fails == ((old self).upcoming(id) is none)
+  claim if fails { identical(self, old self) } else { @upcoming(id) == old content }
+  claim every other: Text {
+    other == id or @upcoming(other) == (old self).upcoming(other)
+  }
+
   @retract(content.id)
   @add(content) catch _ { panic("an ID that has just been retracted is absent") }
 }
 
-pub fn Index.rollback(edit self) { @batch = Batch() }
+pub fn Index.rollback(edit self) {
+  claim every id: Text { @upcoming(id) == @committed(id) }
+
+  @batch = Batch()
+}
 
 // Returns the commit's number once it's on the disk, or none if there was nothing to commit.
 pub fn Index.commit(edit self) -> Int? {
   claim if succeeds and result is not none { Folder.commit returned _ }
+  claim if succeeds {
+    every id: Text {
+      @committed(id) == (old self).upcoming(id) and @upcoming(id) == @committed(id)
+    }
+  }
+
+  claim if fails {
+    identical(@catalog, old @catalog) and identical(@batch, old @batch)
+  }
+
+  claim if fails Refusal(_) { identical(self, old self) }
 
   if @batch.is_empty() { return none }
   if not @catalog.layout.used.can_commit(@batch.addition_count()) { fail Refusal.full }
 
   plan = @catalog.plan_commit(@batch.added(), @batch.retracted.keys())
   @folder.commit(plan)
+  spec was = @catalog
   @catalog.apply_commit(plan)
+  prove every document in plan.segment.documents {
+    @batch.addition(document.content.id) == document.content
+      and @catalog.is_visible(document)
+      and @catalog.find(document.content.id) == document
+  }
+
+  prove every id: Text {
+    if @batch.addition(id) is some(content) { @committed(id) == content }
+  } by {
+    prove if @batch.addition(id) is some(content) {
+      any document in plan.segment.documents { document.content == content and content.id == id }
+    }
+  }
+
+  prove every id: Text {
+    if @batch.addition(id) is none and not @batch.retracted.has(id) {
+      @catalog.find(id) == was.find(id)
+    }
+  }
+
+  prove every id: Text {
+    if @batch.addition(id) is none and @batch.retracted.has(id) { @catalog.find(id) is none }
+  }
+
   @batch = Batch()
   plan.record.number
 }
 
 // Returns the IDs of the committed claims that match, oldest document first.
 pub fn Index.search(self, query: Query) -> List<Str> {
+  claim every id: Text {
+    result.has(id) == (@catalog.find(id) is some(document) and search.matches(document, query))
+  }
+
+  claim every i in 0..result.size {
+    every j in 0..i {
+      @catalog.find(result[j]) is some(earlier)
+        and @catalog.find(result[i]) is some(later)
+        and earlier.number < later.number
+    }
+  }
+
   @catalog.search(query).map(hit => hit.content.id[..])
 }
 
 pub fn Index.show(self, id: Name) -> read Claim {
+  claim if @committed(id) is some(content) { succeeds and result == content } else { fails }
+
   (@catalog.find(id) else fail Refusal.unknown).content
 }
 
@@ -94,6 +185,9 @@ pub fn Index.checkpoint(edit self) { @folder.checkpoint(@catalog.snapshot()) }
 // Opens a merge of the listed segments, or of the two smallest free ones if none is listed (R8).
 // Returns its inputs, in ascending order.
 pub fn Index.begin_merge(edit self, name: Name, listed: [Int]) -> List<Int> {
+  claim if fails { identical(self, old self) }
+  claim identical(@batch, old @batch)
+
   if @merges.has(name) { fail Refusal.exists }
   if layout.has_repeat(listed) { fail Refusal.listed_twice }
   if not listed.all(number => @catalog.layout.segments.has(number)) { fail Refusal.unknown }
@@ -117,6 +211,8 @@ fn Index.smallest_free_segments(self) -> List<Int> {
 // Waits for the merge's worker, and puts its output in place of its inputs (R9).
 pub fn Index.end_merge(edit self, name: Name) -> Merged {
   claim if succeeds { Folder.end_merge returned _ }
+  claim if fails Refusal(_) { identical(self, old self) }
+  claim identical(@batch, old @batch)
 
   record =
     @catalog.merge_record((@merges.get(name) else fail Refusal.unknown).plan) else fail Refusal.full
@@ -130,6 +226,9 @@ pub fn Index.end_merge(edit self, name: Name) -> Merged {
 }
 
 pub fn Index.drop_merge(edit self, name: Name) {
+  claim if fails Refusal(_) { identical(self, old self) }
+  claim identical(@batch, old @batch)
+
   if not @merges.has(name) { fail Refusal.unknown }
   @abandon(name)
 }
