@@ -244,6 +244,8 @@ pub fn Catalog.summaries(self) -> List<SegmentSummary> {
 }
 
 pub fn Catalog.snapshot(self) -> journal.Snapshot {
+  claim result.describes(@layout)
+
   journal.Snapshot {
     used: @layout.used,
     segments: @layout.segments.keys(),
@@ -327,6 +329,7 @@ pub fn Catalog.plan_commit(
 pub fn Catalog.apply_commit(edit self, plan: CommitPlan) {
   require plan.record.number == @layout.used.commit + 1
   proved require @has_planned(plan)
+  claim plan.record.leads(old @layout, @layout)
 
   // The documents that it hides are those of the retracted IDs.
   claim every document: Document {
@@ -412,6 +415,8 @@ pub fn MergePlan.build(self) -> Segment {
 
 // Returns the record of a merge that ends now, or none if it needs a number and none is left.
 pub fn Catalog.merge_record(self, plan: MergePlan) -> journal.Merge? {
+  claim if result is some(record) { layout.are_distinct(record.purged) }
+
   output = if plan.is_output_empty() { none } else { some(try @layout.used.segment.checked_add(1)) }
   journal.Merge { output, inputs: plan.inputs, purged: plan.purged.keys() }
 }
@@ -468,6 +473,7 @@ spec fn Catalog.is_in(self, inputs: [Int], document: Document) -> Bool {
 
 pub fn Catalog.apply_merge(edit self, record: journal.Merge, take output: Frozen<Segment>) {
   proved require @is_fit(record, output.value)
+  claim if layout.are_distinct(record.purged) { record.leads(old @layout, @layout) }
 
   claim every id: Text { @has(id) == (old self).has(id) }
 

@@ -118,7 +118,10 @@ pub fn Folder.commit(edit self, plan: CommitPlan) {
     plan.record.segment is none or (write_flushed returned _ and Folder.rename_flushed returned _)
   }
 
+  claim before write_flushed(_, contents, _) { contents == plan.segment.encode().bytes }
+  claim before append(_, appended) { appended is :commit(record) and record == plan.record }
   claim if succeeds { append returned _ }
+  claim append.calls.size <= 1
 
   @begin_change()
   if plan.record.segment is some(number) {
@@ -144,7 +147,10 @@ pub fn MergeFile.remove(self) { io.remove("{@folder}/{@name}", durable: false) }
 // Puts a merge's output, which has been written, in place of its inputs (R9).
 pub fn Folder.end_merge(edit self, written: MergeFile, record: journal.Merge) {
   claim before append(_, _) { record.output is none or Folder.rename_flushed returned _ }
+  claim before append(_, appended) { appended is :merge(merge) and merge == record }
+  claim append.calls.size <= 1
   claim before io.remove(_, _) { append returned _ }
+  claim before Folder.remove_segment(_, number) { record.inputs.has(number) }
   claim if succeeds { append returned _ }
 
   @begin_change()
@@ -162,6 +168,10 @@ fn Folder.remove_segment(self, number: Int) {
 // Replaces the journal by one record (R10).
 pub fn Folder.checkpoint(edit self, take snapshot: journal.Snapshot) {
   claim before Folder.rename_flushed(_, _, _) { write_flushed returned _ }
+  claim before write_flushed(_, contents, _) {
+    contents == journal.Record.snapshot(old snapshot).line().bytes
+  }
+
   claim if succeeds { Folder.rename_flushed returned _ }
 
   @begin_change()
@@ -187,6 +197,7 @@ fn Folder.rename_flushed(self, from: Str, to: Str) {
 
 // The new file gets the permissions of `replacing`.
 fn write_flushed(path: Path, contents: [u8], replacing: Path? = none) {
+  claim before io.File.add(_, added) { added == contents }
   claim before io.File.sync(_) { io.File.add returned _ }
   claim if succeeds { io.File.sync returned _ }
 
@@ -202,6 +213,7 @@ fn write_flushed(path: Path, contents: [u8], replacing: Path? = none) {
 }
 
 fn append(path: Path, record: journal.Record) {
+  claim before io.File.add(_, added) { added == record.line().bytes }
   claim before io.File.sync(_) { io.File.add returned _ }
   claim if succeeds { io.File.sync returned _ }
 

@@ -107,16 +107,23 @@ pub fn Index.rollback(edit self) {
 
 // Returns the commit's number once it's on the disk, or none if there was nothing to commit.
 pub fn Index.commit(edit self) -> Int? {
-  claim if succeeds and result is not none { Folder.commit returned _ }
+  // What's written is a true account of what changes in memory.
+  claim Folder.commit.calls.size <= 1
+  claim if succeeds and result is some(number) {
+    last Folder.commit(_, written) returned _
+      and written.record.number == number
+      and written.record.leads(old @catalog.layout, @catalog.layout)
+  } else {
+    identical(@catalog, old @catalog)
+  }
+
   claim if succeeds {
     every id: Text {
       @committed(id) == (old self).upcoming(id) and @upcoming(id) == @committed(id)
     }
   }
 
-  claim if fails {
-    identical(@catalog, old @catalog) and identical(@batch, old @batch)
-  }
+  claim if fails { identical(@batch, old @batch) }
 
   claim if fails Refusal(_) { identical(self, old self) }
 
@@ -180,7 +187,13 @@ pub fn Index.show(self, id: Name) -> read Claim {
 
 pub fn Index.segments(self) -> List<SegmentSummary> { @catalog.summaries() }
 
-pub fn Index.checkpoint(edit self) { @folder.checkpoint(@catalog.snapshot()) }
+pub fn Index.checkpoint(edit self) {
+  claim before Folder.checkpoint(_, written) { written.describes(old @catalog.layout) }
+  claim if succeeds { Folder.checkpoint returned _ }
+  claim identical(@catalog, old @catalog) and identical(@batch, old @batch)
+
+  @folder.checkpoint(@catalog.snapshot())
+}
 
 // Opens a merge of the listed segments, or of the two smallest free ones if none is listed (R8).
 // Returns its inputs, in ascending order.
@@ -210,7 +223,14 @@ fn Index.smallest_free_segments(self) -> List<Int> {
 
 // Waits for the merge's worker, and puts its output in place of its inputs (R9).
 pub fn Index.end_merge(edit self, name: Name) -> Merged {
-  claim if succeeds { Folder.end_merge returned _ }
+  claim Folder.end_merge.calls.size <= 1
+  claim if succeeds {
+    last Folder.end_merge(_, _, appended) returned _
+      and appended.leads(old @catalog.layout, @catalog.layout)
+  } else {
+    identical(@catalog, old @catalog)
+  }
+
   claim if fails Refusal(_) { identical(self, old self) }
   claim identical(@batch, old @batch)
 

@@ -1,13 +1,69 @@
 // The journal's records: how they're written, and how they're replayed (R16).
 import crc
 import ./decimals
-import ./layout { Counters, Number }
+import ./layout { Counters, Layout, Number }
 
 pub data Commit { number: Int, segment: Int?, count: Number, dead: List<Int> }
 pub data Merge { output: Int?, inputs: List<Int>, purged: List<Int> }
 pub data Snapshot { used: Counters, segments: List<Int>, dead: List<Int> }
 
 pub type Record = commit(Commit) | merge(Merge) | snapshot(Snapshot)
+
+// Says whether the record is a true account of how one layout became the other. Only its lists'
+// members matter, and not their order.
+pub spec fn Commit.leads(self, before: Layout, after: Layout) -> Bool {
+  @number == before.used.commit + 1
+    and after.used.commit == @number
+    and after.used.document == before.used.document + @count
+    and (@segment is none) == (@count == 0)
+    and has_added(@segment, before, after)
+    and is_writable(@dead)
+    and (every number: Int {
+      after.segments.has(number) == (before.segments.has(number) or @segment == number)
+    })
+    and every document: Int {
+      after.dead.has(document) == (before.dead.has(document) or @dead.has(document))
+    }
+}
+
+pub spec fn Merge.leads(self, before: Layout, after: Layout) -> Bool {
+  after.used.commit == before.used.commit
+    and after.used.document == before.used.document
+    and has_added(@output, before, after)
+    and @inputs.size > 0
+    and is_writable(@inputs)
+    and is_writable(@purged)
+    and (every input in @inputs { before.segments.has(input) })
+    and (every document in @purged { before.dead.has(document) })
+    and (every number: Int {
+      after.segments.has(number)
+        == ((before.segments.has(number) and not @inputs.has(number)) or @output == number)
+    })
+    and every document: Int {
+      after.dead.has(document) == (before.dead.has(document) and not @purged.has(document))
+    }
+}
+
+pub spec fn Snapshot.describes(self, state: Layout) -> Bool {
+  @used == state.used
+    and is_writable(@segments)
+    and is_writable(@dead)
+    and (every number: Int { @segments.has(number) == state.segments.has(number) })
+    and every document: Int { @dead.has(document) == state.dead.has(document) }
+}
+
+spec fn has_added(segment: Int?, before: Layout, after: Layout) -> Bool {
+  if segment is some(number) {
+    number == before.used.segment + 1 and after.used.segment == number
+  } else {
+    after.used.segment == before.used.segment
+  }
+}
+
+// A list that has a repeat, or a number below 1, would be read as damage.
+pub spec fn is_writable(numbers: [Int]) -> Bool {
+  layout.are_distinct(numbers) and every number in numbers { number > 0 }
+}
 
 // Returns the record as it goes in the journal, with its CRC and its LF. Its lists may be in any
 // order.
@@ -44,6 +100,12 @@ pub data Replay {
   size: Size = 0,
 }
 
+pub spec fn Replay.describes(self, state: Layout) -> Bool {
+  @used == state.used
+    and (every number: Int { @segments.has(number) == state.segments.has(number) })
+    and every document: Int { @dead.has(document) == state.dead.has(document) }
+}
+
 pub data Damaged {}
 
 pub fn replay(journal: [u8]) -> Replay {
@@ -52,9 +114,9 @@ pub fn replay(journal: [u8]) -> Replay {
     match parse_line(line) {
       :commit(commit) => state.apply_commit(commit)
       :merge(merge) => state.apply_merge(merge)
-      :snapshot(Snapshot { used, segments, dead }) => {
+      :snapshot(snapshot) => {
         if state.size > 0 { fail Damaged {} }
-        state = Replay { used, segments: Set.of(segments), dead: Set.of(dead) }
+        state = Replay.of(snapshot)
       }
     }
 
@@ -64,7 +126,23 @@ pub fn replay(journal: [u8]) -> Replay {
   state
 }
 
+fn Replay.of(snapshot: Snapshot) -> Replay {
+  claim every state: Layout {
+    if snapshot.describes(state) { result.describes(state) }
+  }
+
+  Replay { used: snapshot.used, segments: Set.of(snapshot.segments), dead: Set.of(snapshot.dead) }
+}
+
 fn Replay.apply_commit(edit self, commit: Commit) {
+  claim every before: Layout {
+    every after: Layout {
+      if (old self).describes(before) and commit.leads(before, after) {
+        succeeds and @describes(after)
+      }
+    }
+  }
+
   if @used.commit.checked_add(1) != commit.number { fail Damaged {} }
   if (commit.segment is none) != (commit.count == 0) { fail Damaged {} }
 
@@ -75,16 +153,36 @@ fn Replay.apply_commit(edit self, commit: Commit) {
 }
 
 fn Replay.apply_merge(edit self, merge: Merge) {
+  claim every before: Layout {
+    every after: Layout {
+      if (old self).describes(before) and merge.leads(before, after) {
+        succeeds and @describes(after)
+      }
+    }
+  }
+
   if merge.inputs.is_empty() { fail Damaged {} }
-  for input in merge.inputs {
-    if not @segments.swap_remove(input) { fail Damaged {} }
-  }
-
-  for document in merge.purged {
-    if not @dead.swap_remove(document) { fail Damaged {} }
-  }
-
+  remove_each(edit @segments, merge.inputs)
+  remove_each(edit @dead, merge.purged)
   if merge.output is some(number) { @add_segment(number) }
+}
+
+fn remove_each(edit set: Set<Int>, numbers: [Int]) {
+  claim succeeds
+    == (layout.are_distinct(numbers) and every number in numbers { (old set).has(number) })
+  claim if succeeds {
+    every number: Int {
+      set.has(number) == ((old set).has(number) and not numbers.has(number))
+    }
+  }
+
+  for at, number in numbers {
+    invariant every other: Int {
+      set.has(other) == ((old set).has(other) and not numbers[..at].has(other))
+    }
+
+    if not set.swap_remove(number) { fail Damaged {} }
+  }
 }
 
 fn Replay.add_segment(edit self, number: Int) {
