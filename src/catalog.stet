@@ -37,12 +37,76 @@ pub spec fn Catalog.stores(self, document: Document) -> Bool {
 
 pub data SegmentSummary { number: Int, visible: Size, stored: Size }
 
+// R16: the numbers are below the counters, no document is stored twice, every dead one is stored,
+// and no ID is visible twice.
+spec fn are_sound(used: Counters, segments: Map<Int, Frozen<Segment>>, dead: Set<Int>) -> Bool {
+  (every number, segment in segments {
+    0 < number <= used.segment
+      and every document in segment.documents { 0 < document.number <= used.document }
+  })
+    and (every number in dead {
+      any _, segment in segments {
+        any document in segment.documents { document.number == number }
+      }
+    })
+    and every a, in_a in segments {
+      every b, in_b in segments {
+        every i, first in in_a.documents {
+          every j, second in in_b.documents {
+            (a == b and i == j)
+              or (first.number != second.number
+                and (first.content.id != second.content.id
+                  or dead.has(first.number)
+                  or dead.has(second.number)))
+          }
+        }
+      }
+    }
+}
+
+spec fn Catalog.is_made_of(
+  self,
+  used: Counters,
+  segments: Map<Int, Frozen<Segment>>,
+  dead: Set<Int>,
+) -> Bool {
+  @layout.used == used
+    and (every document: Int { @layout.dead.has(document) == dead.has(document) })
+    and (every number, _ in segments { @live.has(number) })
+    and every number, live in @live {
+      segments.get(number) is some(segment) and identical(segment.documents, live.segment.documents)
+    }
+}
+
+// Given the layout and the segments that were in memory, opening succeeds and shows the same
+// claims.
+pub proof fn reopens(
+  memory: Catalog,
+  used: Counters,
+  segments: Map<Int, Frozen<Segment>>,
+  dead: Set<Int>,
+) {
+  require memory.is_made_of(used, segments, dead)
+  claim if Catalog.checked(used, segments, dead) returns opened {
+    opened is some(catalog)
+      and every document: Document { catalog.is_visible(document) == memory.is_visible(document) }
+  }
+
+  made_is_sound(memory, used, segments, dead)
+  prove every document: Document {
+    memory.stores(document) == any _, segment in segments { segment.documents.has(document) }
+  }
+}
+
 // Returns none unless the segments agree with each other and with the journal (R16).
 pub fn Catalog.checked(
   used: Counters,
   segments: Map<Int, Frozen<Segment>>,
   dead: Set<Int>,
 ) -> Catalog? {
+  claim (result is not none) == are_sound(used, segments, dead)
+  claim if result is some(catalog) { catalog.is_made_of(used, segments, dead) }
+
   var documents = Map<Int, List<Int>>()
   for number, segment in segments {
     invariant every n, _ in documents { segments.has(n) and not _rest.has(n) }
@@ -73,7 +137,9 @@ pub fn Catalog.checked(
     live[number] = Live { segment, visible }
   }
 
-  Catalog { layout: checked, live, places }
+  catalog = Catalog { layout: checked, live, places }
+  proof made_is_sound(catalog, used, segments, dead)
+  catalog
 }
 
 // Points a segment's visible IDs to it, and returns how many of its documents are visible.
@@ -389,13 +455,33 @@ pub type MergePlan {
   sources: List<Frozen<Segment>>,
 }
 
+spec fn MergePlan.reads(self, document: Document) -> Bool {
+  any source in @sources { source.documents.has(document) }
+}
+
 pub fn Catalog.plan_merge(self, inputs: [Int]) -> MergePlan {
   require inputs.all(input => @layout.segments.has(input))
+  claim is_permutation(result.inputs, inputs) and result.inputs.is_sorted()
 
-  stored = inputs.flat_map(input => copy @layout.segments[input])
+  // B is the documents of the inputs that are dead now.
+  claim every number: Int {
+    result.purged.has(number) == (@layout.dead.has(number) and @layout.is_in(inputs, number))
+  }
+
+  claim every document: Document { result.reads(document) == @is_in(inputs, document) }
+
+  var purged = Set<Int>()
+  for at, input in inputs {
+    invariant every number: Int {
+      purged.has(number) == (@layout.dead.has(number) and @layout.is_in(inputs[..at], number))
+    }
+
+    purged.extend(@layout.segments[input].filter(document => @layout.dead.has(document)))
+  }
+
   MergePlan {
     inputs: inputs.sorted(),
-    purged: Set.of(stored.filter(document => @layout.dead.has(document))),
+    purged,
     sources: inputs.map(input => copy @live[input].segment),
   }
 }
@@ -406,6 +492,10 @@ pub fn MergePlan.is_output_empty(self) -> Bool {
 
 // Positions depend only on a claim's text, so indexing the claims again keeps them.
 pub fn MergePlan.build(self) -> Segment {
+  claim every document: Document {
+    result.documents.has(document) == (@reads(document) and not @purged.has(document.number))
+  }
+
   var kept = @sources.flat_map(
     source => source.documents.filter(document => not @purged.has(document.number))
   )

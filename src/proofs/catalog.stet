@@ -111,6 +111,35 @@ proof fn numbers_are_unique(catalog: Catalog) {
   }
 }
 
+proof fn made_is_sound(
+  catalog: Catalog,
+  used: Counters,
+  segments: Map<Int, Frozen<Segment>>,
+  dead: Set<Int>,
+) {
+  require catalog.is_made_of(used, segments, dead)
+  claim are_sound(used, segments, dead)
+
+  numbers_are_unique(catalog)
+  prove every number, segment in segments {
+    catalog.live.get(number) is some(live) and identical(segment.documents, live.segment.documents)
+  }
+
+  prove every number, segment in segments {
+    every row, document in segment.documents {
+      dead.has(document.number) or is_placed(catalog.places, document.content.id, number, row)
+    }
+  }
+
+  prove every a, in_a in segments {
+    every b, in_b in segments {
+      every i, first in in_a.documents {
+        every j, second in in_b.documents { first.number != second.number or (a == b and i == j) }
+      }
+    }
+  }
+}
+
 proof fn dead_are_retracted(catalog: Catalog, plan: CommitPlan) {
   require catalog.has_planned(plan)
   claim every at, number in plan.record.dead {
