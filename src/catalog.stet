@@ -293,7 +293,7 @@ pub fn Catalog.summaries(self) -> List<SegmentSummary> {
   claim every summary in result {
     @layout.segments.get(summary.number) is some(stored)
       and summary.stored == stored.size
-      and summary.visible == stored.count(document => not @layout.dead.has(document))
+      and summary.visible == @layout.visible_in(summary.number)
   }
 
   claim every i in 0..result.size {
@@ -505,7 +505,9 @@ pub fn MergePlan.build(self) -> Segment {
 
 // Returns the record of a merge that ends now, or none if it needs a number and none is left.
 pub fn Catalog.merge_record(self, plan: MergePlan) -> journal.Merge? {
-  claim if result is some(record) { layout.are_distinct(record.purged) }
+  claim if result is some(record) {
+    record.inputs == plan.inputs and layout.are_distinct(record.purged)
+  }
 
   output = if plan.is_output_empty() { none } else { some(try @layout.used.segment.checked_add(1)) }
   journal.Merge { output, inputs: plan.inputs, purged: plan.purged.keys() }

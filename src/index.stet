@@ -43,6 +43,16 @@ pub type Index {
   claim every id: Text {
     @batch.addition(id) is none or not @catalog.has(id) or @batch.retracted.has(id)
   }
+  // The open merges have live inputs, and share none (R7).
+  claim every number: Int {
+    @busy.has(number) == any _, merge in @merges { merge.plan.inputs.has(number) }
+  }
+  claim every number in @busy { @catalog.layout.segments.has(number) }
+  claim every a, first in @merges {
+    every b, second in @merges {
+      a == b or every input in first.plan.inputs { not second.plan.inputs.has(input) }
+    }
+  }
   // Only a commit changes which claims are visible (R5), so a merge or a checkpoint never does.
   claim every method except [commit] {
     every document: Document {
@@ -208,13 +218,40 @@ pub fn Index.begin_merge(edit self, name: Name, listed: [Int]) -> List<Int> {
 
   plan =
     @catalog.plan_merge(if listed.is_empty() { @smallest_free_segments() } else { copy listed })
+  prove every input in plan.inputs { @is_free(input) }
   ticket = workers.start(Job { plan, file: @folder.merge_file(name) })
   @busy.extend(plan.inputs)
   @merges[name] = OpenMerge { plan, ticket }
   plan.inputs
 }
 
+spec fn Index.is_free(self, number: Int) -> Bool {
+  @catalog.layout.segments.has(number) and not @busy.has(number)
+}
+
+// R8's order: fewer visible claims, and then the lower number.
+spec fn Index.is_smaller(self, number: Int, other: Int) -> Bool {
+  (own, others) = (@catalog.layout.visible_in(number), @catalog.layout.visible_in(other))
+  own < others or (own == others and number < other)
+}
+
 fn Index.smallest_free_segments(self) -> List<Int> {
+  claim if succeeds {
+    result is [first, second]
+      and first != second
+      and @is_free(first)
+      and @is_free(second)
+      and every other: Int {
+        result.has(other)
+          or not @is_free(other)
+          or (@is_smaller(first, other) and @is_smaller(second, other))
+      }
+  } else {
+    every a: Int {
+      every b: Int { a == b or not (@is_free(a) and @is_free(b)) }
+    }
+  }
+
   free = @segments().filter(summary => not @busy.has(summary.number))
   candidates = free.map(summary => Candidate { number: summary.number, visible: summary.visible })
   (first, second) = choice.smallest_two(candidates) else fail Refusal.few
@@ -268,7 +305,10 @@ fn Index.abandon(edit self, name: Name) {
 
 // Frees an open merge's name and segments.
 fn Index.remove_merge(edit self, name: Name) -> OpenMerge {
+  claim identical((old @merges).get(name), some(result))
+  claim every input in result.plan.inputs { not @busy.has(input) }
+
   merge = @merges.swap_remove(name) else panic("the merge is open")
-  for input in merge.plan.inputs { @busy.swap_remove(input) }
+  @busy.remove_all(Set.of(merge.plan.inputs))
   merge
 }

@@ -40,6 +40,11 @@ pub spec fn Layout.is_visible(self, document: Int) -> Bool {
   not @dead.has(document) and stores(@segments, document)
 }
 
+pub spec fn Layout.visible_in(self, segment: Int) -> Int {
+  documents = @segments.get(segment) else return 0
+  documents.count(document => not @dead.has(document))
+}
+
 // Returns none unless the numbers agree with each other, as R16 asks.
 pub fn Layout.checked(
   used: Counters,
