@@ -1,7 +1,10 @@
 import io
+import random
 import system { FakeDisk }
 import tasks
+import ./model { Step }
 import ./query
+import ./random_steps { draw_step }
 import ./samples { claim_of, journal_of }
 
 with Fs, Disk, FileInfo, FileControl = FakeDisk.new()
@@ -150,4 +153,35 @@ test "more merges than workers run beside commits and drops, in any order" {
 
   expect io.list_names("db") == ["journal", "seg-10", "seg-4", "seg-7", "seg-8", "seg-9"]
   expect Index.open("db").hits("moon") == "acdef"
+}
+
+// Takes the step if it changes anything, and ignores a refusal.
+fn Index.attempt(edit self, step: Step) {
+  {
+    match step {
+      :add(entry) => @add(claim_of(entry.fields()))
+      :retract(id) => @retract(id)
+      :revise(entry) => @revise(claim_of(entry.fields()))
+      :commit => _ = @commit()
+      :rollback => @rollback()
+      :begin_merge(name, listed) => _ = @begin_merge(name, listed)
+      :end_merge(name) => _ = @end_merge(name)
+      :drop_merge(name) => @drop_merge(name)
+      :checkpoint => @checkpoint()
+      :search(_) | :show(_) | :segments => {}
+    }
+  } catch Refusal(_) {}
+}
+
+test "after every step, opening the folder gives the state that's in memory" (seed: u64) {
+  var rng = random.new(seed), index = Index.open("db")
+  for _ in 0..60 {
+    step = draw_step(edit rng, index.segments().map(each => each.number))
+    index.attempt(step)
+    reopened = Index.open("db")
+    expect reopened.catalog.layout == index.catalog.layout
+    expect reopened.segments() == index.segments()
+    everything = query.parse("NOT q")
+    expect reopened.catalog.search(everything) == index.catalog.search(everything)
+  }
 }

@@ -31,6 +31,26 @@ test "a snapshot of any counters reads back" (used: Counters) {
   expect replay(Record.snapshot(Snapshot { used, segments: [], dead: [] }).line()).used == used
 }
 
+type Positive = Int where it > 0
+
+fn read_back(record: Record) -> Record { parse_line(record.line().trim_suffix("\n")) }
+
+test "any record reads back, with its lists in order" (
+  number: Positive,
+  segment: Positive?,
+  used: Counters,
+  some_numbers: Set<Positive>,
+  other_numbers: Set<Positive>,
+) {
+  (first, second) = (some_numbers.map(n => Int(n)), other_numbers.map(n => Int(n)))
+  commit = Commit { number, segment, count: used.document, dead: first }
+  expect read_back(:commit(commit)) == :commit(Commit { ..commit, dead: first.sorted() })
+  expect read_back(:merge(Merge { output: segment, inputs: first, purged: second }))
+    == :merge(Merge { output: segment, inputs: first.sorted(), purged: second.sorted() })
+  expect read_back(:snapshot(Snapshot { used, segments: first, dead: second }))
+    == :snapshot(Snapshot { used, segments: first.sorted(), dead: second.sorted() })
+}
+
 test "records may follow a snapshot" {
   state = replay(journal_of(["S 7 20 5 2,4 11", "C 8 5 3 12", "M - 2 11"]))
   expect state.used == Counters { commit: 8, document: 22, segment: 5 }

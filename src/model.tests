@@ -28,7 +28,7 @@ pub type Step =
 
 fn spell(letters: Str) -> Text { letters.char_list().map(letter => "{letter}").join(", ") }
 
-fn Entry.fields(self) -> Text { "{@id} {@verdict} ({spell(@letters.upper_ascii())})" }
+pub fn Entry.fields(self) -> Text { "{@id} {@verdict} ({spell(@letters.upper_ascii())})" }
 
 fn Test.spelling(self) -> Text {
   match self {

@@ -17,6 +17,30 @@ test "a segment's file has the spec's form, and reads back" {
   expect Segment.decode(sample_file)?.documents == sample().documents
 }
 
+type Gap = Int where 1 <= it <= 1 << 40
+
+test "a segment of any claims reads back" (drafts: List<(Gap, Verdict, Text)>) {
+  var documents = List<Document>(), number = 0
+  for (gap, verdict, draft) in drafts {
+    number += gap
+    var text: Text = ""
+    for char in draft.chars {
+      text.push_char(if char < ' ' or char == '\u{7f}' { ' ' } else { char })
+    }
+
+    content = Claim { id: "c{number}", verdict, text: if text.is_empty() { " " } else { text } }
+    documents.push(Document { number, content })
+  }
+
+  expect Segment.decode(Segment(documents).encode())?.documents == documents
+}
+
+test "characters that other formats take for line ends or marks are kept" {
+  text = each("\u{85}", "a\u{2028}b", "\u{feff}a", "\u{10ffff}", " ", "E 00000000", "D 2 b true x")
+  segment = segment_of(1, ["a true {text}"])
+  expect Segment.decode(segment.encode())?.documents == segment.documents
+}
+
 test "a word's positions are found by row" {
   segment = sample()
   expect segment.postings["tax"].positions_in(0) == [0, 2]
