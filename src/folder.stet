@@ -123,6 +123,9 @@ pub fn Folder.commit(edit self, plan: CommitPlan) {
   claim if succeeds { append returned _ }
   claim append.calls.size <= 1
 
+  claim @is_changing == fails
+  claim if old @is_changing { fails and write_flushed never called and append never called }
+
   @begin_change()
   if plan.record.segment is some(number) {
     write_flushed("{@path}/commit.tmp", plan.segment.encode())
@@ -153,6 +156,11 @@ pub fn Folder.end_merge(edit self, written: MergeFile, record: journal.Merge) {
   claim before Folder.remove_segment(_, number) { record.inputs.has(number) }
   claim if succeeds { append returned _ }
 
+  claim @is_changing == fails
+  claim if old @is_changing {
+    fails and Folder.rename_flushed never called and append never called
+  }
+
   @begin_change()
   if record.output is some(number) { @rename_flushed(written.name, segment_name(number)) }
   append("{@path}/journal", :merge(record))
@@ -173,6 +181,9 @@ pub fn Folder.checkpoint(edit self, take snapshot: journal.Snapshot) {
   }
 
   claim if succeeds { Folder.rename_flushed returned _ }
+
+  claim @is_changing == fails
+  claim if old @is_changing { fails and write_flushed never called }
 
   @begin_change()
   record = journal.Record.snapshot(snapshot)
