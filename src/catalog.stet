@@ -271,7 +271,6 @@ fn add_hits(edit hits: List<read Document>, segment: Segment, query: Query, dead
 
   rows = search.matching_rows(segment, query)
   for at, row in rows {
-    invariant hits.all_distinct(hit => hit.number)
     invariant every document: Document {
       hits.has(document)
         == ((old hits).has(document)
@@ -530,7 +529,6 @@ pub fn Catalog.fits(self, record: journal.Merge, output: Segment) -> Bool {
   if not record.inputs.all(input => output.agrees_with(@live[input].segment.value)) { return false }
 
   prove every document in output.documents { @is_in(record.inputs, document) } by {
-    prove kept.has(document.number)
     prove @layout.is_in(record.inputs, document.number)
   }
 

@@ -166,11 +166,28 @@ pub fn Layout.install_merge(edit self, inputs: [Int], purged: Set<Int>, output: 
   kept = @kept_by_merge(inputs, purged) else return false
   if output is none and not kept.is_empty() { return false }
 
+  spec was = self
   remove_segments(edit @segments, inputs)
   @dead.remove_all(purged)
+
+  // A document that stays dead is kept, or is in a segment that stays.
+  prove every document in @dead { kept.has(document) or stores(@segments, document) } by {
+    prove stores(was.segments, document) and not purged.has(document)
+    prove was.is_in(inputs, document) or stores(@segments, document)
+  }
+
   if output is some(number) and not kept.is_empty() {
+    spec others = @segments
+    spec added = kept
     @segments[number] = kept
     @used.segment = number
+
+    // The number is fresh, so the output replaces no segment.
+    prove every document: Int {
+      stores(@segments, document) == (added.has(document) or stores(others, document))
+    } by {
+      prove not others.has(number)
+    }
   }
 
   true
@@ -238,9 +255,7 @@ pub fn has_repeat(numbers: [Int]) -> Bool {
   claim result == not are_distinct(numbers)
 
   var seen = Set<Int>()
-  for at, number in numbers {
-    invariant every other: Int { seen.has(other) == numbers[..at].has(other) }
-
+  for number in numbers {
     if not seen.add(number) { return true }
   }
 

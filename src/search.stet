@@ -59,7 +59,6 @@ fn select(segment: Segment, query: Query, take among: BitSet) -> BitSet {
 
   match query {
     :all_of(parts) => for at, part in parts {
-      invariant every row: Int { not among.has(row) or (old among).has(row) }
       invariant every row, document in segment.documents {
         among.has(row)
           == ((old among).has(row) and every i in 0..at { matches(document, parts[i]) })
@@ -126,10 +125,6 @@ fn rows_where(candidates: [Size], among: BitSet, passes: fn(Size) -> Bool) -> Bi
 
   var rows = BitSet()
   for at, row in candidates {
-    invariant every other: Size {
-      rows.has(other) == (candidates[..at].has(other) and among.has(other) and passes(other))
-    }
-
     if at > 0 and candidates[at - 1] == row { continue }
     if among.has(row) and passes(row) { rows.add(row) }
   }

@@ -103,8 +103,9 @@ pub fn Segment.new(take documents: List<Document>) -> Segment {
   var postings = Map<Text, Postings>(), rows_by_verdict = [BitSet(), BitSet(), BitSet(), BitSet()]
   for row, document in documents {
     invariant every _, entry in postings { entry.ends_before(row, 0) }
+
+    // The rows before this one are indexed in full.
     invariant indexes(postings, documents, row, 0)
-    invariant indexes_verdicts(rows_by_verdict, documents[..row])
 
     rows_by_verdict[Int(document.content.verdict)].add(row)
     lowered = document.content.text.lower_ascii()

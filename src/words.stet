@@ -46,10 +46,7 @@ proof fn skip_gap(bytes: [u8], size: Int) {
   require 0 <= size <= bytes.size, every at in 0..size { is_separator(bytes[at]) }
   claim runs_in(bytes) == runs_in(bytes[size..])
 
-  if size > 0 {
-    prove runs_in(bytes) == runs_in(bytes[1..])
-    skip_gap(bytes[1..], size - 1)
-  }
+  if size > 0 { skip_gap(bytes[1..], size - 1) }
 }
 
 // Returns the words, with their ASCII letters in lower case.

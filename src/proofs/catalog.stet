@@ -166,15 +166,6 @@ proof fn hiding_one(segment: Segment, dead: Set<Int>, hidden: [Int], at: Int) {
   claim count_left(segment, dead, hidden[..at + 1])
     == count_left(segment, dead, hidden[..at])
       - Int(any document in segment.documents { document.number == hidden[at] })
-
-  if segment.documents.find_where(document => document.number == hidden[at]) is some(row) {
-    count_differs_at(
-      segment.documents,
-      row,
-      document => not dead.has(document.number) and not hidden[..at + 1].has(document.number),
-      document => not dead.has(document.number) and not hidden[..at].has(document.number),
-    )
-  }
 }
 
 proof fn merge_moves_places(catalog: Catalog, record: journal.Merge, output: Segment) {
@@ -201,7 +192,6 @@ proof fn merge_moves_places(catalog: Catalog, record: journal.Merge, output: Seg
       or every document in each.segment.documents { not record.purged.has(document.number) }
   }
 
-  numbers_are_unique(catalog)
   prove every document in output.documents { catalog.is_in(record.inputs, document) }
   prove every document in output.documents {
     dead.has(document.number)
@@ -226,14 +216,4 @@ proof fn purging_keeps_counts(live: Map<Int, Live>, before: Set<Int>, after: Set
   }
 
   claim counts_agree(live, after)
-
-  prove every _, each in live {
-    count_visible(each.segment.value, after) == count_visible(each.segment.value, before)
-  } by {
-    count_same(
-      each.segment.documents,
-      document => not after.has(document.number),
-      document => not before.has(document.number),
-    )
-  }
 }
