@@ -123,6 +123,10 @@ pub fn Index.commit(edit self) -> Int? {
     last Folder.commit(_, written) returned _
       and written.record.number == number
       and written.record.leads(old @catalog.layout, @catalog.layout)
+      and every document: Document {
+        written.segment.documents.has(document)
+          == (@catalog.is_visible(document) and not (old @catalog).is_visible(document))
+      }
   } else {
     identical(@catalog, old @catalog)
   }
@@ -208,6 +212,22 @@ pub fn Index.checkpoint(edit self) {
 // Opens a merge of the listed segments, or of the two smallest free ones if none is listed (R8).
 // Returns its inputs, in ascending order.
 pub fn Index.begin_merge(edit self, name: Name, listed: [Int]) -> List<Int> {
+  claim succeeds
+    == (not (old @merges).has(name)
+      and if listed.is_empty() {
+        (old self).has_two_free()
+      } else {
+        layout.are_distinct(listed) and every number in listed { (old self).is_free(number) }
+      })
+
+  claim if succeeds {
+    if listed.is_empty() {
+      (old self).are_smallest_two(result)
+    } else {
+      is_permutation(result, listed)
+    }
+  }
+
   claim if fails { identical(self, old self) }
   claim identical(@batch, old @batch)
 
@@ -235,22 +255,27 @@ spec fn Index.is_smaller(self, number: Int, other: Int) -> Bool {
   own < others or (own == others and number < other)
 }
 
-fn Index.smallest_free_segments(self) -> List<Int> {
-  claim if succeeds {
-    result is [first, second]
-      and first != second
-      and @is_free(first)
-      and @is_free(second)
-      and every other: Int {
-        result.has(other)
-          or not @is_free(other)
-          or (@is_smaller(first, other) and @is_smaller(second, other))
-      }
-  } else {
-    every a: Int {
-      every b: Int { a == b or not (@is_free(a) and @is_free(b)) }
-    }
+spec fn Index.has_two_free(self) -> Bool {
+  any a: Int {
+    any b: Int { a != b and @is_free(a) and @is_free(b) }
   }
+}
+
+spec fn Index.are_smallest_two(self, numbers: [Int]) -> Bool {
+  numbers is [first, second]
+    and first != second
+    and @is_free(first)
+    and @is_free(second)
+    and every other: Int {
+      numbers.has(other)
+        or not @is_free(other)
+        or (@is_smaller(first, other) and @is_smaller(second, other))
+    }
+}
+
+fn Index.smallest_free_segments(self) -> List<Int> {
+  claim succeeds == @has_two_free()
+  claim if succeeds { @are_smallest_two(result) }
 
   free = @segments().filter(summary => not @busy.has(summary.number))
   candidates = free.map(summary => Candidate { number: summary.number, visible: summary.visible })
@@ -283,6 +308,8 @@ pub fn Index.end_merge(edit self, name: Name) -> Merged {
 }
 
 pub fn Index.drop_merge(edit self, name: Name) {
+  claim (fails Refusal(_)) == not (old @merges).has(name)
+  claim not @merges.has(name)
   claim if fails Refusal(_) { identical(self, old self) }
   claim identical(@batch, old @batch)
 
