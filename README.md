@@ -43,29 +43,65 @@ The index is held in memory. A million claims of 20 words took about 6 s to add,
 650 MB to hold. Merging them all took 6 s and 1.7 GB.
 
 ## What's proved
-- **P1** (src/layout.stet). A merge is accepted exactly when it's valid. It leaves the same documents
-  visible, takes only B out of the dead set, and leaves the other segments alone. No document is
-  ever in two segments.
-- **P2 and P3** (src/positions.stet). Given the words' positions, phrase starts and proximity are
-  exactly as R14 says. Finding those positions is only tested.
-- **P4** (src/choice.stet). Of the segments that it's offered, the merge choice takes the first two
-  by count and then number. Which are offered, and their counts, are only tested.
-- A search never returns a dead document, and its hits are in document order. Of the documents that
-  were there, a commit hides just those that it's told to. Finding an ID's document, for `retract`
-  or `show`, is only tested.
-- The order of writes (src/folder.stet). A commit's segment is written, flushed and renamed before
-  its record is appended. A commit or a merge succeeds only once its record is flushed, and a merge
-  deletes its inputs only after that. Opening cuts and deletes nothing until its checks have passed.
-  That the right bytes go to the right files is only tested.
+These hold for every call that returns. That no call panics is only tested.
+
+**Searching** (src/index.stet, search.stet, segment.stet, words.stet)
+- Given a parsed query, a search returns every visible claim that matches, once each and oldest
+  first, and nothing else. Matching is R11, R14 and R15, stated on the claim's own text and verdict.
+  Parsing the query is only tested.
+- **P2 and P3** (src/positions.stet). Phrase starts and proximity are exactly as R14 says, and the
+  lists that a search passes to P2 are always ascending.
+- `show` gives the visible claim that has the ID, and refuses if there's none. No ID is visible twice.
+- `segments` gives each live segment once, in order, with its true counts (src/catalog.stet).
+
+**Changing** (src/index.stet, catalog.stet)
+- `add`, `retract` and `revise` are refused exactly when R2 says, and change only their own ID.
+- A commit that succeeds makes the claims just what the pending changes said. The documents that it
+  hides are those of the retracted IDs. That additions are numbered in queue order, and when a
+  commit is `nothing` or `full`, are only tested.
+- Nothing but a commit changes which claims are visible, or their verdicts, texts or order. So no
+  merge or checkpoint brings back a withdrawn claim, for a search or for `show`.
+- A call that the engine refuses changes nothing in memory. Which word it's refused with is only
+  tested.
+
+**Merging** (src/layout.stet, choice.stet, catalog.stet, index.stet)
+- **P1.** A merge is accepted exactly when it's valid. It leaves the same documents visible, takes
+  only B out of the dead set, and leaves the other segments alone. No document is ever in two
+  segments.
+- **P4.** The merge choice takes the first two by count and then number, and `merge begin` applies
+  it to the free live segments and their true counts.
+- `merge begin` succeeds exactly when R8 says, and open merges never share a segment.
+- A merge's plan has B as the inputs' documents that are dead at its beginning, and what's built
+  from it has all their other documents, unchanged. Handing the plan to a worker, and its output and
+  B to `merge end`, is only tested, and checked as below.
+
+**Saving and reopening** (src/folder.stet, journal.stet, catalog.stet)
+- Each commit's and merge's record, and each checkpoint, is a true account of the state in memory.
+  Replay accepts such a record, and arrives at the same counters, live segments and dead set.
+- Given those and the same segments, opening's cross-checks pass, and the same claims are visible.
+  They refuse exactly the states that break R16's rules on numbers, documents and IDs.
+- Those two are about one parsed record at a time, and about decoded segments. That the files' text
+  reads back as it was written, and the loops that read the files, are only tested.
+- A commit's segment is written, flushed and renamed before its record is appended. A commit or a
+  merge succeeds only once its record is flushed, and a merge deletes its inputs only after that.
+  Once one of those or a checkpoint has failed to write, none writes again. Opening cuts and deletes
+  nothing until its checks have passed. The files' names, and what a disk keeps in a crash, are only
+  tested.
 
 ## What's checked as it runs
 - On opening, each live segment is indexed afresh from its claims, and has to give the file's bytes.
-- Before a merge is recorded, its output has to hold just the documents that P1 keeps.
+- Before a merge is recorded, its output in memory has to hold just the documents that P1 keeps, each
+  as it is in the inputs, or the program panics. The proofs about `merge end` rest on that check.
+  That a right output passes it is only tested.
 - The driver can't touch a file outside FOLDER (package.stet).
 
 ## What's only tested
 - **P5.** Replies agree with a model that scans a list, over random sessions with reopenings.
 - **P6.** Simulated kills, power cuts and disk failures leave each change whole or absent, keep
-  what was acknowledged, and bring back no withdrawn claim. test/kill.py also kills the real program.
+  what was acknowledged, and bring back no withdrawn claim. `stet test --thorough` tries every single
+  fault of its sessions, some of which begin by recovering a used folder. Several faults at once
+  need `--for`. test/kill.py also kills the real program.
 - **P7.** Each byte of a sample segment is changed in turn. Opening fails and changes no file.
-- Reading operations, queries, words and the journal, the order of refusals, and the limits.
+- Generated records and segments read back as they were written, and after each step of a random
+  session, opening the folder gives the state that's in memory.
+- Reading operations and queries, writing replies, the order of refusals, and the limits.
