@@ -170,10 +170,14 @@ pub fn Layout.install_merge(edit self, inputs: [Int], purged: Set<Int>, output: 
   remove_segments(edit @segments, inputs)
   @dead.remove_all(purged)
 
-  // A document that stays dead is kept, or is in a segment that stays.
-  prove every document in @dead { kept.has(document) or stores(@segments, document) } by {
-    prove stores(was.segments, document) and not purged.has(document)
-    prove was.is_in(inputs, document) or stores(@segments, document)
+  // Each document that was stored is now purged, kept, or in a segment that stays.
+  prove every document: Int {
+    (kept.has(document) or stores(@segments, document))
+      == (stores(was.segments, document) and not purged.has(document))
+  } by {
+    prove stores(was.segments, document)
+      == (was.is_in(inputs, document) or stores(@segments, document))
+    prove not (was.is_in(inputs, document) and stores(@segments, document))
   }
 
   if output is some(number) and not kept.is_empty() {

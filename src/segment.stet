@@ -102,6 +102,7 @@ pub fn Segment.new(take documents: List<Document>) -> Segment {
 
   var postings = Map<Text, Postings>(), rows_by_verdict = [BitSet(), BitSet(), BitSet(), BitSet()]
   for row, document in documents {
+    // Rows are indexed in order, which keeps each word's postings in order.
     invariant every _, entry in postings { entry.ends_before(row, 0) }
 
     // The rows before this one are indexed in full.
