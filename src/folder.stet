@@ -22,9 +22,11 @@ pub fn Damage.message(self) -> Text {
   }
 }
 
+// It's unique, and so is an Index that holds it, since a copy would be a second writer.
+//
 // `is_changing` stays set if a change fails. The disk may then be ahead of memory, so no other
 // change may be made until the folder is opened again.
-pub type Folder { path: Path, is_changing: Bool = false }
+pub unique type Folder { path: Path, is_changing: Bool = false }
 
 fn segment_name(number: Int) -> Text { "seg-{number}" }
 

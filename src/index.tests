@@ -185,20 +185,3 @@ test "after every step, opening the folder gives the state that's in memory" (se
     expect reopened.catalog.search(everything) == index.catalog.search(everything)
   }
 }
-
-test "putting an index in a list doesn't make a second writer" {
-  var index = index_of("a")
-  var held = [index]
-  held[0].add(claim_of("b true moon"))
-  _ = held[0].commit()
-  index.add(claim_of("c true moon"))
-  _ = index.commit()
-  expect Index.open("db").hits("moon") == "abc"
-}
-
-test "an index that's used after it's closed has no open merge" {
-  var index = index_of("a")
-  _ = index.begin_merge("m", [1])
-  index.close()
-  expect index.end_merge("m") fails Refusal.unknown
-}
