@@ -185,3 +185,12 @@ test "after every step, opening the folder gives the state that's in memory" (se
     expect reopened.catalog.search(everything) == index.catalog.search(everything)
   }
 }
+
+test "a commit goes to the folder that was opened, and not to one that has taken its name" {
+  var index = index_of("a")
+  io.rename("db", "moved")
+  _ = index_of("p q")
+  index.add(claim_of("b true moon"))
+  expect index.commit() == 2
+  expect Index.open("moved").hits("moon") == "ab" and Index.open("db").hits("moon") == "pq"
+}

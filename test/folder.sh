@@ -44,5 +44,27 @@ if [ -w /dev/full ]; then
   [ "$(cat err)" = storage ]
 fi
 
+# A link in place of a file isn't followed, and the only message is the spec's.
+for name in seg-1 journal; do
+  mv "db/$name" outside
+  ln -s ../outside "db/$name"
+  expect 4 'segments\n' '' 'storage' db
+  mv outside "db/$name"
+done
+
+# FOLDER is a link, which is pointed at another index once the driver has answered.
+expect 0 'add p true x\ncommit\nadd q true x\ncommit\n' 'pending\ncommitted 1\npending\ncommitted 2' '' other
+mkfifo replies
+{
+  echo segments
+  read -r _
+  ln -sfn other link
+  printf 'add b true moon\ncommit\n'
+  exec > /dev/null
+  cat
+} < replies | "$PROGRAM" link > replies
+expect 0 'search moon' 'hits 2 a b' '' db
+expect 0 'search x' 'hits 2 p q' '' other
+
 rm db/seg-1
 expect 3 '' '' 'missing seg-1' db
