@@ -63,6 +63,16 @@ test "a damaged file is reported, and nothing is changed" {
   expect_refusal("damaged {name}")
 }
 
+test "a link in place of a file is refused, wherever it leads, and nothing is changed" {
+  put_sample()
+  name = each("journal", "seg-1")
+  io.rename("db/{name}", "db/{each("mine", "seg-2", "commit.tmp")}")
+  file_details.make_symlink(each("mine", "seg-2", "commit.tmp", "nowhere"), "db/{name}")
+  before = copy Fs.files
+  expect open("db") fails io.Error { reason: :link, .. }
+  expect Fs.files == before
+}
+
 test "files that disagree are blamed on the journal" {
   put_sample()
   put_segment(2, 2, ["c true z"])

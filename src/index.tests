@@ -194,3 +194,29 @@ test "a commit goes to the folder that was opened, and not to one that has taken
   expect index.commit() == 2
   expect Index.open("moved").hits("moon") == "ab" and Index.open("db").hits("moon") == "pq"
 }
+
+fn files_in(path: Path) -> Map<Text, List<u8>> {
+  Map.of(io.list_names(path), name => (copy name, io.read("{path}/{name}")))
+}
+
+test "whenever another folder takes its name, an index goes on in its own" (seed: u64) {
+  workers.run_beside(() => {
+    var rng = random.new(seed), index = index_of("a b c"), others = Map<Text, List<u8>>()
+    moved_at = rng.below(40)
+    for at in 0..60 {
+      if at == moved_at {
+        io.rename("db", "moved")
+        _ = index_of("p q r s")
+        others = files_in("db")
+      }
+
+      step = draw_step(edit rng, index.segments().map(each => each.number))
+      index.attempt(step)
+    }
+
+    layout = copy index.catalog.layout
+    index.close()
+    expect files_in("db") == others
+    expect Index.open("moved").catalog.layout == layout
+  })
+}
