@@ -33,6 +33,10 @@
 - `merge drop` and the end of input delete the merge's temporary file.
 - A subfolder is never deleted, even if it has a segment's or a temporary file's name. A write that
   needs that name fails with `storage`.
+- FOLDER may be a link, but no link inside it is followed. A journal or a live segment that's a link
+  is `storage`, exit 4, and no file is changed.
+- The index keeps to the folder that it opened, even if that's renamed or FOLDER comes to lead to
+  another. But a worker then can't write, so until it's reopened `merge end` gives `error storage`.
 - Failing to delete a file, to read standard input or to write a reply is `storage`, exit 4.
 - A CR is no line end: it belongs to the last field. The line limit doesn't count the LF.
 - Any one argument is FOLDER, even one that begins with a hyphen.

@@ -1,4 +1,7 @@
 // The files of an index, and the order in which they're written so that a kill loses nothing.
+//
+// Files are only reached through an open folder. So no link in it is followed, and nothing is
+// written to another folder that has taken its name.
 import file_details
 import io
 import system { Disk }
@@ -22,11 +25,25 @@ pub fn Damage.message(self) -> Text {
   }
 }
 
+// Where a folder was found, and which one it was. Unlike an open folder, this can be copied.
+type Site { path: Path, identity: io.Stat }
+
+fn Site.of(path: Path, files: io.Folder) -> Site {
+  Site { path, identity: files.stat() else fail io.error(path, :missing) }
+}
+
+// Fails if the path now leads to another folder.
+fn Site.open(self) -> io.Folder {
+  files = io.Folder.open_to_edit(@path)
+  if not Site.of(@path, files).identity.is_same_file(@identity) { fail io.error(@path, :changed) }
+  files
+}
+
 // It's unique, and so is an Index that holds it, since a copy would be a second writer.
 //
 // `is_changing` stays set if a change fails. The disk may then be ahead of memory, so no other
 // change may be made until the folder is opened again.
-pub unique type Folder { path: Path, is_changing: Bool = false }
+pub unique type Folder { files: io.Folder, site: Site, is_changing: Bool = false }
 
 fn segment_name(number: Int) -> Text { "seg-{number}" }
 
@@ -43,21 +60,29 @@ fn is_temporary_name(name: Str) -> Bool {
 // Opens the folder, which is made if it's absent, and recovers from any kill (R16, R17).
 pub fn open(path: Path) -> (Folder, Catalog) {
   // Nothing is cut or deleted until every check has passed.
-  claim before repair(_, _, _, _) { load returned _ }
-  claim never uses files except [files.read, file_details.make_folder, repair]
+  claim before repair(_, _, _, _, _) { load returned _ }
+  claim never uses files except [
+    files.read,
+    file_details.make_folder,
+    io.Folder.open_to_edit,
+    repair,
+  ]
 
   if not io.exists(path) {
     file_details.make_folder(path, new_folder_mode, durable: false)
   }
 
-  names = io.list(path).filter(entry => entry.stat.kind is not :folder).map(entry => entry.name)
-  (catalog, records) = load(path, names)
-  (repair(path, names, catalog, records), catalog)
+  files = io.Folder.open_to_edit(path)
+  site = Site.of(path, files)
+  names = files.list().filter(entry => entry.stat.kind is not :folder).map(entry => entry.name)
+  (catalog, records) = load(files, names)
+  repair(path, files, names, catalog, records)
+  (Folder { files, site }, catalog)
 }
 
 // Returns the committed state, and the journal's complete records.
-fn load(path: Path, names: [Text]) -> (Catalog, List<u8>) uses files.read {
-  var records = io.read("{path}/journal") catch io.Error { reason: :missing, .. } {
+fn load(files: io.Folder, names: [Text]) -> (Catalog, List<u8>) uses files.read {
+  var records = files.read("journal") catch io.Error { reason: :missing, .. } {
     if names.any(name => is_segment_name(name)) { fail Damage.missing_journal }
     []
   }
@@ -65,7 +90,7 @@ fn load(path: Path, names: [Text]) -> (Catalog, List<u8>) uses files.read {
   state = journal.replay(records) catch _ { fail Damage.damaged_journal }
   var segments = Map<Int, Frozen<Segment>>()
   for number in state.segments.keys().sorted() {
-    file = io.read("{path}/{segment_name(number)}") catch io.Error { reason: :missing, .. } {
+    file = files.read(segment_name(number)) catch io.Error { reason: :missing, .. } {
       fail Damage.missing_segment(number)
     }
 
@@ -77,40 +102,39 @@ fn load(path: Path, names: [Text]) -> (Catalog, List<u8>) uses files.read {
 }
 
 // Cuts a torn record off the journal, and deletes what unfinished work left behind.
-fn repair(path: Path, names: [Text], catalog: Catalog, records: [u8]) -> Folder {
+fn repair(path: Path, files: io.Folder, names: [Text], catalog: Catalog, records: [u8]) {
   for name in names {
-    if is_temporary_name(name) { io.remove("{path}/{name}", durable: false) }
+    if is_temporary_name(name) { files.remove(name, durable: false) }
   }
 
   // An earlier run may have left the folder's name or a record unflushed. They are flushed here,
   // before a segment is deleted or a reply is given on the strength of them.
   io.sync_parent(path)
-  if not records.is_empty() { renew_journal(path, records) }
-  file = io.open_to_write("{path}/journal")
+  if not records.is_empty() { renew_journal(files, records) }
+  file = files.open_to_write("journal")
   if file.size() > records.size { file.resize(records.size) }
   file.sync()
 
   live = Set.of(catalog.layout.segments.keys().map(segment_name))
   for name in names {
-    if is_segment_name(name) and not live.has(name) { io.remove("{path}/{name}", durable: false) }
+    if is_segment_name(name) and not live.has(name) { files.remove(name, durable: false) }
   }
 
-  io.sync(path)
-  Folder { path }
+  files.sync()
 }
 
 // Replaces the journal by a copy. A record whose flush failed, and that wasn't cut off, still reads
 // back, but no later flush of that file saves it. With no room for a copy the journal stays, so
 // that an index on a full disk can still be searched.
-fn renew_journal(path: Path, records: [u8]) {
-  write_flushed("{path}/journal.tmp", records, replacing: "{path}/journal") catch io.Error {
+fn renew_journal(files: io.Folder, records: [u8]) {
+  write_flushed(files, "journal.tmp", records, replacing: "journal") catch io.Error {
     reason: :full | :too_large | :exists,
     ..,
   } {
     return
   }
 
-  io.rename("{path}/journal.tmp", "{path}/journal", durable: false)
+  files.rename("journal.tmp", "journal", durable: false)
 }
 
 // Writes a commit (R6).
@@ -120,7 +144,7 @@ pub fn Folder.commit(edit self, plan: CommitPlan) {
     plan.record.segment is none or (write_flushed returned _ and Folder.rename_flushed returned _)
   }
 
-  claim before write_flushed(_, contents, _) { contents == plan.segment.encode().bytes }
+  claim before write_flushed(_, _, contents, _) { contents == plan.segment.encode().bytes }
   claim before append(_, appended) { appended is :commit(record) and record == plan.record }
   claim if succeeds { append returned _ }
   claim append.calls.size <= 1
@@ -130,31 +154,31 @@ pub fn Folder.commit(edit self, plan: CommitPlan) {
 
   @begin_change()
   if plan.record.segment is some(number) {
-    write_flushed("{@path}/commit.tmp", plan.segment.encode())
+    write_flushed(@files, "commit.tmp", plan.segment.encode())
     @rename_flushed("commit.tmp", segment_name(number))
   }
 
-  append("{@path}/journal", :commit(plan.record))
+  append(@files, :commit(plan.record))
   @is_changing = false
 }
 
 // Where a merge's worker writes its output, apart from the Folder.
-pub type MergeFile { folder: Path, name: Text }
+pub type MergeFile { site: Site, name: Text }
 
 pub fn Folder.merge_file(self, merge: Name) -> MergeFile {
-  MergeFile { folder: @path, name: "merge-{merge}.tmp" }
+  MergeFile { site: @site, name: "merge-{merge}.tmp" }
 }
 
-pub fn MergeFile.write(self, contents: [u8]) { write_flushed("{@folder}/{@name}", contents) }
+pub fn MergeFile.write(self, contents: [u8]) { write_flushed(@site.open(), @name, contents) }
 
-pub fn MergeFile.remove(self) { io.remove("{@folder}/{@name}", durable: false) }
+pub fn Folder.discard(self, written: MergeFile) { @files.remove(written.name, durable: false) }
 
 // Puts a merge's output, which has been written, in place of its inputs (R9).
 pub fn Folder.end_merge(edit self, written: MergeFile, record: journal.Merge) {
   claim before append(_, _) { record.output is none or Folder.rename_flushed returned _ }
   claim before append(_, appended) { appended is :merge(merge) and merge == record }
   claim append.calls.size <= 1
-  claim before io.remove(_, _) { append returned _ }
+  claim before io.Folder.remove(_, _, _) { append returned _ }
   claim before Folder.remove_segment(_, number) { record.inputs.has(number) }
   claim if succeeds { append returned _ }
 
@@ -165,20 +189,18 @@ pub fn Folder.end_merge(edit self, written: MergeFile, record: journal.Merge) {
 
   @begin_change()
   if record.output is some(number) { @rename_flushed(written.name, segment_name(number)) }
-  append("{@path}/journal", :merge(record))
+  append(@files, :merge(record))
   for input in record.inputs { @remove_segment(input) }
   @is_changing = false
 }
 
 // This needs no flush. If a power cut brings the file back, the next opening deletes it.
-fn Folder.remove_segment(self, number: Int) {
-  io.remove("{@path}/{segment_name(number)}", durable: false)
-}
+fn Folder.remove_segment(self, number: Int) { @files.remove(segment_name(number), durable: false) }
 
 // Replaces the journal by one record (R10).
 pub fn Folder.checkpoint(edit self, take snapshot: journal.Snapshot) {
   claim before Folder.rename_flushed(_, _, _) { write_flushed returned _ }
-  claim before write_flushed(_, contents, _) {
+  claim before write_flushed(_, _, contents, _) {
     contents == journal.Record.snapshot(old snapshot).line().bytes
   }
 
@@ -189,48 +211,48 @@ pub fn Folder.checkpoint(edit self, take snapshot: journal.Snapshot) {
 
   @begin_change()
   record = journal.Record.snapshot(snapshot)
-  write_flushed("{@path}/journal.tmp", record.line(), replacing: "{@path}/journal")
+  write_flushed(@files, "journal.tmp", record.line(), replacing: "journal")
   @rename_flushed("journal.tmp", "journal")
   @is_changing = false
 }
 
 fn Folder.begin_change(edit self) {
-  if @is_changing { fail io.error(@path, :closed) }
+  if @is_changing { fail @files.error("", :closed) }
   @is_changing = true
 }
 
 // The folder is flushed, so that no record can outlast the name of the segment that it refers to.
 fn Folder.rename_flushed(self, from: Str, to: Str) {
-  claim before io.sync(_) { io.rename returned _ }
-  claim if succeeds { io.sync returned _ }
+  claim before io.Folder.sync(_, _) { io.Folder.rename returned _ }
+  claim if succeeds { io.Folder.sync returned _ }
 
-  io.rename("{@path}/{from}", "{@path}/{to}", durable: false)
-  io.sync(@path)
+  @files.rename(from, to, durable: false)
+  @files.sync()
 }
 
 // The new file gets the permissions of `replacing`.
-fn write_flushed(path: Path, contents: [u8], replacing: Path? = none) {
+fn write_flushed(files: io.Folder, name: Str, contents: [u8], replacing: Str? = none) {
   claim before io.File.add(_, added) { added == contents }
   claim before io.File.sync(_) { io.File.add returned _ }
   claim if succeeds { io.File.sync returned _ }
 
-  file = io.create_new(path, replacing)
+  file = files.create_new(name, replacing)
   {
     file.add(contents)
     file.sync()
   } catch e {
     // The first failure is the one to report, and the next opening deletes what this can't.
-    io.remove(path, durable: false) catch _ {}
+    files.remove(name, durable: false) catch _ {}
     fail e
   }
 }
 
-fn append(path: Path, record: journal.Record) {
+fn append(files: io.Folder, record: journal.Record) {
   claim before io.File.add(_, added) { added == record.line().bytes }
   claim before io.File.sync(_) { io.File.add returned _ }
   claim if succeeds { io.File.sync returned _ }
 
-  file = io.open_to_write(path, create: false)
+  file = files.open_to_write("journal", create: false)
   end = file.size()
   {
     file.add(record.line())

@@ -326,7 +326,7 @@ pub fn Index.close(take self) {
 fn Index.abandon(edit self, name: Name) {
   merge = @remove_merge(name)
   if workers.stop(merge.ticket) is not none and not merge.plan.is_output_empty() {
-    @folder.merge_file(name).remove()
+    @folder.discard(@folder.merge_file(name))
   }
 }
 

@@ -199,7 +199,7 @@ fn files_in(path: Path) -> Map<Text, List<u8>> {
   Map.of(io.list_names(path), name => (copy name, io.read("{path}/{name}")))
 }
 
-test "whenever another folder takes its name, an index goes on in its own" (seed: u64) {
+test "whenever another folder takes its name, an index keeps to its own" (seed: u64) {
   workers.run_beside(() => {
     var rng = random.new(seed), index = index_of("a b c"), others = Map<Text, List<u8>>()
     moved_at = rng.below(40)
@@ -211,7 +211,7 @@ test "whenever another folder takes its name, an index goes on in its own" (seed
       }
 
       step = draw_step(edit rng, index.segments().map(each => each.number))
-      index.attempt(step)
+      index.attempt(step) catch MergeUnwritten(_) { expect at >= moved_at }
     }
 
     layout = copy index.catalog.layout
