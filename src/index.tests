@@ -220,3 +220,14 @@ test "whenever another folder takes its name, an index keeps to its own" (seed: 
     expect Index.open("moved").catalog.layout == layout
   })
 }
+
+test "a merge of an index that wasn't closed doesn't block its name after reopening" {
+  workers.run_beside(() => {
+    var index = index_of("a b c d e f")
+    for number in 1..=6 { _ = index.begin_merge("m{number}", [number]) }
+    index = Index.open("db")
+    _ = tasks.sleep(1s)
+    _ = index.begin_merge("m6", [1])
+    expect index.end_merge("m6") == Merged { segment: 7, claims: 1, purged: 0 }
+  })
+}
