@@ -231,3 +231,33 @@ test "a merge of an index that wasn't closed doesn't block its name after reopen
     expect index.end_merge("m6") == Merged { segment: 7, claims: 1, purged: 0 }
   })
 }
+
+test "once a folder is reopened, nothing that an earlier index began touches it" {
+  (count, delay, is_closed_late) = (each(1, 6), each(0ms, 3ms, 9ms, 1s), each(false, true))
+  simulate(only: [], () => workers.run_beside(() => {
+    var earlier = index_of("a b c d e f")
+    for number in 1..=count { _ = earlier.begin_merge("m{number}", [number]) }
+    _ = tasks.sleep(delay)
+
+    var index = Index.open("./db")
+    opened = files_in("db")
+    _ = tasks.sleep(1s)
+    expect files_in("db") == opened
+
+    for number in 1..=6 { _ = index.begin_merge("m{number}", [7 - number]) }
+    _ = tasks.sleep(1s)
+    if is_closed_late { earlier.close() }
+    for number in 1..=6 { expect index.end_merge("m{number}").claims == 1 }
+  }))
+
+  expect Index.open("db").hits("moon") == "abcdef"
+}
+
+test "opening a folder leaves another's merges alone" {
+  workers.run_beside(() => {
+    var index = index_of("a b")
+    _ = index.begin_merge("m", [])
+    _ = Index.open("db/inner")
+    expect index.end_merge("m").claims == 2
+  })
+}
