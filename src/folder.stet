@@ -169,6 +169,10 @@ pub fn Folder.merge_file(self, merge: Name) -> MergeFile {
   MergeFile { site: @site, name: "merge-{merge}.tmp" }
 }
 
+pub fn MergeFile.is_in(self, path: Path) -> Bool {
+  io.stat(path) is some(folder) and folder.is_same_file(@site.identity)
+}
+
 pub fn MergeFile.write(self, contents: [u8]) { write_flushed(@site.open(), @name, contents) }
 
 pub fn Folder.discard(self, written: MergeFile) { @files.remove(written.name, durable: false) }

@@ -69,8 +69,10 @@ pub spec fn Index.upcoming(self, id: Str) -> Claim? {
   if @batch.retracted.has(id) { none } else { @committed(id) }
 }
 
-// Fails with a `folder.Damage` if the files break R16.
+// Fails with a `folder.Damage` if the files break R16. An earlier Index on this folder loses its
+// open merges, and mustn't be used again except to close it.
 pub fn Index.open(path: Path) -> Index {
+  workers.stop_all_in(path)
   (opened, catalog) = folder.open(path)
   Index { folder: opened, catalog }
 }

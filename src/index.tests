@@ -178,7 +178,12 @@ test "after every step, opening the folder gives the state that's in memory" (se
   for _ in 0..60 {
     step = draw_step(edit rng, index.segments().map(each => each.number))
     index.attempt(step)
-    reopened = Index.open("db")
+
+    // Opening the folder itself would drop the index's open merges.
+    io.remove_tree("copy")
+    io.make_folders("copy")
+    for name, contents in files_in("db") { Fs.files["copy/{name}"] = contents }
+    reopened = Index.open("copy")
     expect reopened.catalog.layout == index.catalog.layout
     expect reopened.segments() == index.segments()
     everything = query.parse("NOT q")

@@ -19,15 +19,29 @@ type Outcome = built(Frozen<Segment>) | failed
 
 type Stage = queued(Job) | running | stopping | ended(Outcome)
 
-type Board { stages: Map<Ticket, Stage> = Map(), queue: Deque<Ticket> = Deque() }
+type Board {
+  stages: Map<Ticket, Stage> = Map(),
+  files: Map<Ticket, MergeFile> = Map(),  // for the same jobs
+  queue: Deque<Ticket> = Deque(),
+}
 
-shared port Jobs = Board { add, claim_next, claim_job, ask_to_stop, is_stopping, end, collect }
+shared port Jobs = Board {
+  add,
+  claim_next,
+  claim_job,
+  ask_to_stop,
+  is_stopping,
+  end,
+  collect,
+  outputs,
+}
 
 default Jobs = Board {}
 
 const job_added = tasks.Notify.new()
 
 fn Board.add(edit self, ticket: Ticket, take job: Job) {
+  @files[ticket] = job.file
   @stages[ticket] = :queued(job)
   @queue.push_back(ticket)
   job_added.wake_all()
@@ -49,6 +63,7 @@ fn Board.claim_job(edit self, ticket: Ticket) -> Job? {
 }
 
 fn Board.ask_to_stop(edit self, ticket: Ticket) {
+  if not @stages.has(ticket) { return }
   match @stages[ticket] {
     :queued(_) => @stages[ticket] = :ended(:failed)
     :running => @stages[ticket] = :stopping
@@ -65,12 +80,17 @@ fn Board.end(edit self, ticket: Ticket, take outcome: Outcome) {
   ticket.wake_all()
 }
 
-// Returns the outcome and forgets the job, if it has ended.
+// Returns the outcome and forgets the job, if it has ended. One that `stop_all_in` has already
+// collected counts as failed.
 fn Board.collect(edit self, ticket: Ticket) -> Outcome? {
+  if not @stages.has(ticket) { return :failed }
   :ended(outcome) = copy @stages[ticket] else return none
   @stages.swap_remove(ticket)
+  @files.swap_remove(ticket)
   outcome
 }
+
+fn Board.outputs(self) -> Map<Ticket, MergeFile> { @files }
 
 // Runs `body` with the workers beside it. Without them, a job is only done when it's waited for.
 pub fn run_beside<E>(body: fn() fails E) {
@@ -105,6 +125,13 @@ pub fn finish(ticket: Ticket) -> Frozen<Segment>? {
 pub fn stop(ticket: Ticket) -> Frozen<Segment>? {
   Jobs.ask_to_stop(ticket)
   finish(ticket)
+}
+
+// Stops and forgets every job that writes in this folder. The caller has to delete their files.
+pub fn stop_all_in(path: Path) {
+  for ticket, file in Jobs.outputs() {
+    if file.is_in(path) { _ = stop(ticket) }
+  }
 }
 
 fn run(ticket: Ticket, job: Job) { Jobs.end(ticket, build_and_write(ticket, job)) }
