@@ -34,8 +34,8 @@ def seconds_used(driver):
 
 
 def perform(driver, operations):
-    for at in range(0, len(operations), 500):
-        some = operations[at:at + 500]
+    for at in range(0, len(operations), 50):
+        some = operations[at:at + 50]
         driver.stdin.write("".join(f"{operation}\n" for operation in some))
         driver.stdin.flush()
         for operation in some:
@@ -43,11 +43,14 @@ def perform(driver, operations):
             assert reply and not reply.startswith("error"), f"{operation}: {reply}"
 
 
-def costs(folder, segments=2 * ROUNDS, dead=0, open_merges=0):
-    write_index(folder, segments + open_merges, dead)
+def costs(folder, segments=2 * ROUNDS, dead=0, busy=0):
+    write_index(folder, segments + busy, dead)
     pipe = subprocess.PIPE
     driver = subprocess.Popen([os.environ["PROGRAM"], folder], stdin=pipe, stdout=pipe, text=True)
-    perform(driver, ["rollback"] + [f"merge begin o{n} {segments + 1 + n}" for n in range(open_merges)])
+    perform(driver, ["rollback"] + [
+        f"merge begin open-{first} " + " ".join(map(str, range(first, first + 100)))
+        for first in range(segments + 1, segments + busy, 100)
+    ])
     used = {}
     for name, operations in KINDS.items():
         before = seconds_used(driver)
@@ -60,9 +63,14 @@ def costs(folder, segments=2 * ROUNDS, dead=0, open_merges=0):
 
 KINDS = {
     "a listed merge": ["merge begin m {n}", "merge end m"],
+    "a chosen merge": ["merge begin m", "merge end m"],
+    "a dropped merge": ["merge begin m", "merge drop m"],
+    "a commit": ["revise c{n} false new", "show c{n}", "commit"],
 }
 LARGE = {
     "dead documents": dict(dead=1_000_000),
+    "segments": dict(segments=100_000),
+    "segments in open merges": dict(busy=100_000),
 }
 
 if not os.path.exists("/proc/self/stat"):
