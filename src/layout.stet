@@ -168,7 +168,7 @@ pub fn Layout.install_merge(edit self, inputs: [Int], purged: Set<Int>, output: 
 
   spec was = self
   remove_segments(edit @segments, inputs)
-  @dead.remove_all(purged)
+  remove_documents(edit @dead, purged)
 
   // Each document that was stored is now purged, kept, or in a segment that stays.
   prove every document: Int {
@@ -203,6 +203,15 @@ fn remove_segments(edit segments: Map<Int, List<Int>>, numbers: [Int]) {
   }
 
   for removed in numbers { segments.swap_remove(removed) }
+}
+
+// Unlike `Set.remove_all`, this doesn't visit the documents that stay.
+fn remove_documents(edit documents: Set<Int>, removed: Set<Int>) {
+  claim every document: Int {
+    documents.has(document) == ((old documents).has(document) and not removed.has(document))
+  }
+
+  for document in removed { documents.swap_remove(document) }
 }
 
 pub spec fn Layout.is_valid_merge(self, inputs: [Int], purged: Set<Int>) -> Bool {
