@@ -308,6 +308,13 @@ pub fn Catalog.summaries(self) -> List<SegmentSummary> {
   summaries.sorted_by(summary => summary.number)
 }
 
+// Returns how many visible claims a segment has, or none if it isn't live.
+pub fn Catalog.count_in(self, number: Int) -> Int? {
+  claim result == @layout.count_in(number)
+
+  Int((try @live.get(number)).visible)
+}
+
 pub fn Catalog.snapshot(self) -> journal.Snapshot {
   claim result.describes(@layout)
 
@@ -391,10 +398,24 @@ pub fn Catalog.plan_commit(
   CommitPlan { record, segment: Frozen.of(Segment(documents)), retracted }
 }
 
+// Returns the segments that hold the documents which the commit retracts.
+pub fn Catalog.shrunk_by(self, plan: CommitPlan) -> List<Int> {
+  proved require @has_planned(plan)
+  claim every number, documents in @layout.segments {
+    result.has(number) or every document in documents { not plan.record.dead.has(document) }
+  }
+
+  plan.retracted.map(id => @places[id].segment)
+}
+
 pub fn Catalog.apply_commit(edit self, plan: CommitPlan) {
   require plan.record.number == @layout.used.commit + 1
   proved require @has_planned(plan)
   claim plan.record.leads(old @layout, @layout)
+  claim every number: Int {
+    plan.record.segment == number
+      or @layout.segments.get(number) == (old @layout).segments.get(number)
+  }
 
   // The documents that it hides are those of the retracted IDs.
   claim every document: Document {
@@ -566,6 +587,11 @@ pub fn Catalog.apply_merge(edit self, record: journal.Merge, take output: Frozen
   claim if layout.are_distinct(record.purged) { record.leads(old @layout, @layout) }
 
   claim every id: Text { @has(id) == (old self).has(id) }
+  claim every number: Int {
+    record.inputs.has(number)
+      or record.output == number
+      or @layout.count_in(number) == (old @layout).count_in(number)
+  }
 
   // A merge changes no document's visibility.
   claim every document: Int {

@@ -5,7 +5,7 @@
 // background, use the index inside `workers.run_beside`.
 import ./batch { Batch }
 import ./catalog { Catalog, MergePlan, SegmentSummary }
-import ./choice { Candidate }
+import ./choice { Candidates }
 import ./claims { Claim, Name }
 import ./folder { Folder }
 import ./layout
@@ -35,7 +35,7 @@ pub type Index {
   catalog: Catalog,
   batch: Batch = Batch(),
   merges: Map<Name, OpenMerge> = Map(),  // by name
-  busy: Set<Int> = Set(),                // the inputs of those merges
+  free: Candidates,                      // the live segments outside those merges
 }
   // The pending changes can always be committed: only a visible ID is retracted, and one is only
   // added again if it's retracted too.
@@ -44,14 +44,18 @@ pub type Index {
     @batch.addition(id) is none or not @catalog.has(id) or @batch.retracted.has(id)
   }
   // The open merges have live inputs, and share none (R7).
-  claim every number: Int {
-    @busy.has(number) == any _, merge in @merges { merge.plan.inputs.has(number) }
+  claim every _, merge in @merges {
+    every input in merge.plan.inputs { @catalog.layout.segments.has(input) }
   }
-  claim every number in @busy { @catalog.layout.segments.has(number) }
   claim every a, first in @merges {
     every b, second in @merges {
       a == b or every input in first.plan.inputs { not second.plan.inputs.has(input) }
     }
+  }
+  // Every other live segment is free, and has its true count.
+  claim every number: Int {
+    @free.counts.get(number)
+      == if is_busy(@merges, number) { none } else { @catalog.layout.count_in(number) }
   }
   // Only a commit changes which claims are visible (R5), so a merge or a checkpoint never does.
   claim every method except [commit] {
@@ -59,6 +63,30 @@ pub type Index {
       @catalog.is_visible(document) == (old @catalog).is_visible(document)
     }
   }
+
+spec fn is_busy(merges: Map<Name, OpenMerge>, number: Int) -> Bool {
+  any _, merge in merges { merge.plan.inputs.has(number) }
+}
+
+// Makes these segments free, with the catalog's counts, or forgets them if they're no longer live.
+fn recount(edit free: Candidates, catalog: Catalog, numbers: [Int]) {
+  claim every number: Int {
+    free.counts.get(number)
+      == if numbers.has(number) {
+        catalog.layout.count_in(number)
+      } else {
+        (old free).counts.get(number)
+      }
+  }
+
+  for number in numbers {
+    if catalog.count_in(number) is some(count) {
+      free.put(number, count)
+    } else {
+      free.remove(number)
+    }
+  }
+}
 
 // The claim that has this ID now.
 pub spec fn Index.committed(self, id: Str) -> Claim? { @catalog.claim_of(id) }
@@ -74,7 +102,9 @@ pub spec fn Index.upcoming(self, id: Str) -> Claim? {
 pub fn Index.open(path: Path) -> Index {
   workers.stop_all_in(path)
   (opened, catalog) = folder.open(path)
-  Index { folder: opened, catalog }
+  var free = Candidates()
+  recount(edit free, catalog, catalog.layout.segments.keys())
+  Index { folder: opened, catalog, free }
 }
 
 pub fn Index.add(edit self, take content: Claim) {
@@ -149,7 +179,10 @@ pub fn Index.commit(edit self) -> Int? {
   plan = @catalog.plan_commit(@batch.added(), @batch.retracted.keys())
   @folder.commit(plan)
   spec was = @catalog
+  var changed = @catalog.shrunk_by(plan).filter(number => @free.has(number))
+  if plan.record.segment is some(number) { changed.push(number) }
   @catalog.apply_commit(plan)
+  recount(edit @free, @catalog, changed)
   prove every document in plan.segment.documents {
     @batch.addition(document.content.id) == document.content
       and @catalog.is_visible(document)
@@ -236,19 +269,19 @@ pub fn Index.begin_merge(edit self, name: Name, listed: [Int]) -> List<Int> {
   if @merges.has(name) { fail Refusal.exists }
   if layout.has_repeat(listed) { fail Refusal.listed_twice }
   if not listed.all(number => @catalog.layout.segments.has(number)) { fail Refusal.unknown }
-  if listed.any(number => @busy.has(number)) { fail Refusal.busy }
+  if not listed.all(number => @free.has(number)) { fail Refusal.busy }
 
   plan =
     @catalog.plan_merge(if listed.is_empty() { @smallest_free_segments() } else { copy listed })
   prove every input in plan.inputs { @is_free(input) }
   ticket = workers.start(Job { plan, file: @folder.merge_file(name) })
-  @busy.extend(plan.inputs)
+  @free.remove_all(plan.inputs)
   @merges[name] = OpenMerge { plan, ticket }
   plan.inputs
 }
 
 spec fn Index.is_free(self, number: Int) -> Bool {
-  @catalog.layout.segments.has(number) and not @busy.has(number)
+  @catalog.layout.segments.has(number) and not is_busy(@merges, number)
 }
 
 // R8's order: fewer visible claims, and then the lower number.
@@ -279,10 +312,8 @@ fn Index.smallest_free_segments(self) -> List<Int> {
   claim succeeds == @has_two_free()
   claim if succeeds { @are_smallest_two(result) }
 
-  free = @segments().filter(summary => not @busy.has(summary.number))
-  candidates = free.map(summary => Candidate { number: summary.number, visible: summary.visible })
-  (first, second) = choice.smallest_two(candidates) else fail Refusal.few
-  [first.number, second.number]
+  (first, second) = @free.smallest_two() else fail Refusal.few
+  [first, second]
 }
 
 // Waits for the merge's worker, and puts its output in place of its inputs (R9).
@@ -306,6 +337,8 @@ pub fn Index.end_merge(edit self, name: Name) -> Merged {
 
   @folder.end_merge(@folder.merge_file(name), record)
   @catalog.apply_merge(record, output)
+  recount(edit @free, @catalog, record.inputs)
+  if record.output is some(number) { recount(edit @free, @catalog, [number]) }
   Merged { segment: record.output, claims: output.documents.size, purged: record.purged.size }
 }
 
@@ -335,9 +368,9 @@ fn Index.abandon(edit self, name: Name) {
 // Frees an open merge's name and segments.
 fn Index.remove_merge(edit self, name: Name) -> OpenMerge {
   claim identical((old @merges).get(name), some(result))
-  claim every input in result.plan.inputs { not @busy.has(input) }
+  claim every input in result.plan.inputs { @is_free(input) }
 
   merge = @merges.swap_remove(name) else panic("the merge is open")
-  @busy.remove_all(Set.of(merge.plan.inputs))
+  recount(edit @free, @catalog, merge.plan.inputs)
   merge
 }

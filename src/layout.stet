@@ -45,6 +45,11 @@ pub spec fn Layout.visible_in(self, segment: Int) -> Int {
   documents.count(document => not @dead.has(document))
 }
 
+// Like `visible_in`, but none if the segment isn't live.
+pub spec fn Layout.count_in(self, segment: Int) -> Int? {
+  if @segments.has(segment) { @visible_in(segment) } else { none }
+}
+
 // Returns none unless the numbers agree with each other, as R16 asks.
 pub fn Layout.checked(
   used: Counters,
