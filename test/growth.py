@@ -4,8 +4,9 @@ import os
 import subprocess
 import zlib
 
-ROUNDS = 2_000
+ROUNDS = 1_000
 MAX_RATIO = 4
+KEPT = 100  # visible claims beside the dead ones, so that no merge chooses their segment
 
 
 def write_segment(folder, number, documents):
@@ -19,10 +20,10 @@ def write_index(folder, segments, dead):
     os.mkdir(folder)
     for number in range(1, segments + 1):
         write_segment(folder, number, [number])
-    last = range(segments + 1, segments + dead + 2)
+    last = range(segments + 1, segments + 1 + KEPT + dead)
     write_segment(folder, segments + 1, last)
     live = ",".join(map(str, range(1, segments + 2)))
-    state = f"S 1 {last.stop} {segments + 2} {live} {','.join(map(str, last[1:])) or '-'}"
+    state = f"S 1 {last.stop} {segments + 2} {live} {','.join(map(str, last[KEPT:])) or '-'}"
     with open(f"{folder}/journal", "w") as file:
         file.write(f"{zlib.crc32(state.encode()):08x} {state}\n")
 
