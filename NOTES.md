@@ -5,7 +5,11 @@
   the sentence just before it: a document that's too high or in two segments, a dead document in no
   segment, or an ID that's visible twice gives `damaged journal`.
 - R16 doesn't compare a `C` record's COUNT with what its segment holds, so opening doesn't either. A
-  live segment that's swapped for another well-formed one can pass. Should it be refused?
+  live segment that's swapped for another well-formed one can pass, and can bring back a withdrawn
+  claim. Should it be refused? COUNT would catch only some swaps. The rest need more in the journal.
+- By R16 and R17, a journal that has lost its end is taken for a torn write. Losing one byte can
+  undo a retraction, or after a checkpoint make opening delete every segment. Should a torn `S`
+  record, or stray segments that no kill could have left, be `damaged journal`?
 
 ## What must always hold
 1. A claim that I withdrew is never shown again, whatever merges were open and whenever the process
@@ -13,7 +17,7 @@
 2. What was acknowledged is never lost, and what wasn't is wholly done or not done at all.
 3. A merge or a checkpoint never changes what a search finds.
 4. A search finds exactly the visible claims that match, oldest document first.
-5. A damaged folder is refused, and is left as it was found.
+5. A folder that breaks R16 is refused, and is left as it was found.
 6. A refused operation changes nothing.
 
 ## Other rules
@@ -37,6 +41,7 @@
   is `storage`, exit 4, and no file is changed.
 - The index keeps to the folder that it opened, even if that's renamed or FOLDER comes to lead to
   another. But a worker then can't write, so until it's reopened `merge end` gives `error storage`.
+- In the library, opening a folder drops the open merges of any earlier Index on it.
 - Failing to delete a file, to read standard input or to write a reply is `storage`, exit 4.
 - A CR is no line end: it belongs to the last field. The line limit doesn't count the LF.
 - Any one argument is FOLDER, even one that begins with a hyphen.

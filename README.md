@@ -39,11 +39,16 @@ The engine is the library in src/index.stet, with a method for each operation:
       })
     }
 
+An Index can't be copied, and a folder has one at a time. After opening a folder again, do nothing
+with its earlier Index but close it.
+
 The index is held in memory. A million claims of 20 words took about 6 s to add, 5 s to open and
 650 MB to hold. Merging them all took 6 s and 1.7 GB.
 
 ## What's proved
-These hold for every call that returns. That no call panics is only tested.
+These hold for every call that returns. That no call panics is only tested. They also suppose that
+nothing else changes the folder's files: if the journal is cut short, or a segment is swapped for
+another well-formed one, opening may not notice, and a withdrawn claim can come back (REVIEWS.md).
 
 **Searching** (src/index.stet, search.stet, segment.stet, words.stet)
 - Given a parsed query, a search returns every visible claim that matches, once each and oldest
@@ -73,7 +78,8 @@ These hold for every call that returns. That no call panics is only tested.
 - `merge begin` succeeds exactly when R8 says, and open merges never share a segment.
 - A merge's plan has B as the inputs' documents that are dead at its beginning, and what's built
   from it has all their other documents, unchanged. Handing the plan to a worker, and its output and
-  B to `merge end`, is only tested, and checked as below.
+  B to `merge end`, is only tested, and checked as below. When `merge end` succeeds, and the numbers
+  in its reply, are only tested too.
 
 **Saving and reopening** (src/folder.stet, journal.stet, catalog.stet)
 - Each commit's and merge's record, and each checkpoint, is a true account of the state in memory.
@@ -84,16 +90,18 @@ These hold for every call that returns. That no call panics is only tested.
   reads back as it was written, and the loops that read the files, are only tested.
 - A commit's segment is written, flushed and renamed before its record is appended. A commit or a
   merge succeeds only once its record is flushed, and a merge deletes its inputs only after that.
-  Once one of those or a checkpoint has failed to write, none writes again. Opening cuts and deletes
-  nothing until its checks have passed. The files' names, and what a disk keeps in a crash, are only
-  tested.
+- Once a commit, a checkpoint or the recording of a merge has failed to write, none of them writes
+  again. A worker's failure only drops its own merge.
+- Opening cuts and deletes nothing until its checks have passed. Which files it then deletes is only
+  tested, as are all the files' names, and what a disk keeps in a crash.
 
 ## What's checked as it runs
 - On opening, each live segment is indexed afresh from its claims, and has to give the file's bytes.
 - Before a merge is recorded, its output in memory has to hold just the documents that P1 keeps, each
   as it is in the inputs, or the program panics. The proofs about `merge end` rest on that check.
   That a right output passes it is only tested.
-- The driver can't touch a file outside FOLDER (package.stet).
+- The driver can't touch a file outside FOLDER (package.stet). Before a worker writes, it checks
+  that FOLDER is still the folder that was opened.
 
 ## What's only tested
 - **P5.** Replies agree with a model that scans a list, over random sessions with reopenings.
@@ -104,4 +112,7 @@ These hold for every call that returns. That no call panics is only tested.
 - **P7.** Each byte of a sample segment is changed in turn. Opening fails and changes no file.
 - Generated records and segments read back as they were written, and after each step of a random
   session, opening the folder gives the state that's in memory.
+- An index keeps to its own folder if that's moved, and an earlier index's workers don't touch a
+  folder that has been opened again.
+- A small commit or merge costs about as much in a large index as in a small one (test/growth.py).
 - Reading operations and queries, writing replies, the order of refusals, and the limits.
