@@ -1,7 +1,7 @@
 // Kills, power cuts, disk failures and damaged files, tried on the real main.
 import random
 import server/scenarios {
-  CommandResult, main_host, power_loss, read_file_bytes, run_command, write_file,
+  CommandResult, main_host, power_loss, read_file, read_file_bytes, run_command, write_file,
 }
 import sim { FaultKind }
 import ./main
@@ -143,5 +143,24 @@ test "P7: a changed byte in a live segment stops the driver, and no file changes
         == CommandResult { exit_code: 3, stderr: "damaged seg-1\n" }
       expect files() == before
     }
+  })
+}
+
+// Expects the driver to stop with this message, and to leave every file as it is.
+fn expect_stop(message: Str) {
+  before = files()
+  expect run_command("db", input: "segments\nsearch moon\n")
+    == CommandResult { exit_code: 3, stderr: "{message}\n" }
+  expect files() == before
+}
+
+fn run_session(input: Str) { expect run_command("db", input: input).exit_code == 0 }
+
+test "a checkpoint that has lost its last byte is refused, and its segment is kept" with scenarios {
+  with_machine(() => {
+    run_session("add a false The moon landing was faked\ncommit\ncheckpoint\n")
+    expect read_file("db/journal") == "b3cbbd3b S 1 2 2 1 -\n"
+    write_file("db/journal", "b3cbbd3b S 1 2 2 1 -")
+    expect_stop("damaged journal")
   })
 }
