@@ -2,6 +2,7 @@ import io
 import random
 import system { FakeDisk }
 import tasks
+import ./folder { Damage }
 import ./model { Step }
 import ./query
 import ./random_steps { draw_step }
@@ -265,4 +266,34 @@ test "opening a folder leaves another's merges alone" {
     _ = Index.open("db/inner")
     expect index.end_merge("m").claims == 2
   })
+}
+
+// Returns why the folder is refused, which has to leave it as it was, or none if it opens.
+fn refusal_of(path: Path) -> Damage? {
+  before = files_in(path)
+  _ = Index.open(path) catch Damage(damage) {
+    expect files_in(path) == before
+    return damage
+  }
+
+  none
+}
+
+test "a checkpoint of any state is refused if it's cut anywhere after its S" (seed: u64) {
+  var rng = random.new(seed), index = Index.open("db")
+  for _ in 0..rng.below(60) {
+    index.attempt(draw_step(edit rng, index.segments().map(each => each.number)))
+  }
+
+  index.checkpoint()
+  index.close()
+  whole = io.read("db/journal")
+  Fs.files["db/commit.tmp"] = []
+  for size in "01234567 S".size..whole.size {
+    Fs.files["db/journal"] = copy whole[..size]
+    expect refusal_of("db") == :damaged_journal
+  }
+
+  Fs.files["db/journal"] = whole
+  expect refusal_of("db") is none
 }
