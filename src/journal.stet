@@ -108,6 +108,8 @@ pub spec fn Replay.describes(self, state: Layout) -> Bool {
 
 pub data Damaged {}
 
+const kind_at = 9  // where a record's letter is, after its CRC and a space
+
 pub fn replay(journal: [u8]) -> Replay {
   var state = Replay {}
   while journal[state.size..].cut('\n') is (line, some(_)) {
@@ -123,6 +125,8 @@ pub fn replay(journal: [u8]) -> Replay {
     state.size += line.size + 1
   }
 
+  // A checkpoint is renamed into place whole, so no kill can tear it.
+  if state.size == 0 and journal.get(kind_at) == 'S' { fail Damaged {} }
   state
 }
 

@@ -27,6 +27,13 @@ test "a journal is replayed, and what follows its last LF is ignored" {
   }
 }
 
+test "torn bytes are damage only if they begin the journal and have an S as their tenth" {
+  expect replay(each("1234abcd S", "not a CRCS", "1234abcd S 0 1 1 - -")) fails Damaged {}
+  expect replay(each("", "1234abcd ", "1234abcd C", "1234abcd s", "1234abc S 0", "1234abcde S"))
+    == Replay {}
+  expect replay(sample() + "1234abcd S 3") == replay(sample())
+}
+
 test "a snapshot of any counters reads back" (used: Counters) {
   expect replay(Record.snapshot(Snapshot { used, segments: [], dead: [] }).line()).used == used
 }
