@@ -7,6 +7,7 @@ import sim { FaultKind }
 import ./main
 import ./model { Entry, Model, Step }
 import ./random_steps { draw_step, ids }
+import ./samples { segment_of }
 
 fn with_machine(scene: fn()) { scenarios.run(main.main, autostart: false, scene) }
 
@@ -161,6 +162,25 @@ test "a checkpoint that has lost its last byte is refused, and its segment is ke
     run_session("add a false The moon landing was faked\ncommit\ncheckpoint\n")
     expect read_file("db/journal") == "b3cbbd3b S 1 2 2 1 -\n"
     write_file("db/journal", "b3cbbd3b S 1 2 2 1 -")
+    expect_stop("damaged journal")
+  })
+}
+
+test "an old or emptied journal is refused, and the later segments are kept" with scenarios {
+  with_machine(() => {
+    run_session("add a false The moon landing was faked\ncommit\n")
+    expect read_file("db/journal") == "38592b92 C 1 1 1 -\n"
+    run_session("retract a\ncommit\nadd b true Tax cuts raise revenue\ncommit\n")
+    run_session("add c mixed Moon rocks are rare\ncommit\n")
+    write_file("db/journal", each("38592b92 C 1 1 1 -\n", ""))
+    for _ in 0..2 { expect_stop("damaged journal") }
+  })
+}
+
+test "an empty journal beside only segment 2 is refused" with scenarios {
+  with_machine(() => {
+    write_file("db/journal", "")
+    write_file("db/seg-2", segment_of(1, ["a false The moon landing was faked"]).encode())
     expect_stop("damaged journal")
   })
 }
