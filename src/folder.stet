@@ -57,6 +57,9 @@ fn is_temporary_name(name: Str) -> Bool {
     or (stem.strip_prefix("merge-") is some(merge) and claims.is_name(merge))
 }
 
+// The S of a name `seg-S`, however large.
+spec fn number_in(name: Str) -> Int { value_of_digits(name.bytes.strip_prefix("seg-") else [], 10) }
+
 // Opens the folder, which is made if it's absent, and recovers from any kill (R16, R17).
 pub fn open(path: Path) -> (Folder, Catalog) {
   // Nothing is cut or deleted until every check has passed.
@@ -67,6 +70,14 @@ pub fn open(path: Path) -> (Folder, Catalog) {
     io.Folder.open_to_edit,
     repair,
   ]
+
+  // Only a temporary file is deleted, or a segment that's no later than the next one.
+  claim before io.Folder.remove(_, name, _) {
+    is_temporary_name(name)
+      or (is_segment_name(name)
+        and last load returned loaded
+        and number_in(name) <= loaded.0.layout.used.segment + 1)
+  }
 
   if not io.exists(path) {
     file_details.make_folder(path, new_folder_mode, durable: false)

@@ -3,6 +3,7 @@ import random
 import system { FakeDisk }
 import tasks
 import ./folder { Damage }
+import ./layout { Layout }
 import ./model { Step }
 import ./query
 import ./random_steps { draw_step }
@@ -181,9 +182,7 @@ test "after every step, opening the folder gives the state that's in memory" (se
     index.attempt(step)
 
     // Opening the folder itself would drop the index's open merges.
-    io.remove_tree("copy")
-    io.make_folders("copy")
-    for name, contents in files_in("db") { Fs.files["copy/{name}"] = contents }
+    copy_folder("db", "copy")
     reopened = Index.open("copy")
     expect reopened.catalog.layout == index.catalog.layout
     expect reopened.segments() == index.segments()
@@ -203,6 +202,12 @@ test "a commit goes to the folder that was opened, and not to one that has taken
 
 fn files_in(path: Path) -> Map<Text, List<u8>> {
   Map.of(io.list_names(path), name => (copy name, io.read("{path}/{name}")))
+}
+
+fn copy_folder(from: Path, to: Path) {
+  io.remove_tree(to)
+  io.make_folders(to)
+  for name, contents in files_in(from) { Fs.files["{to}/{name}"] = contents }
 }
 
 test "whenever another folder takes its name, an index keeps to its own" (seed: u64) {
@@ -296,4 +301,36 @@ test "a checkpoint of any state is refused if it's cut anywhere after its S" (se
 
   Fs.files["db/journal"] = whole
   expect refusal_of("db") is none
+}
+
+// What to expect of a folder whose journal is from when the layout was `earlier`, and whose
+// segments are those of `latest`.
+fn refusal_due(earlier: Layout, latest: Layout) -> Damage? {
+  if earlier.segments.keys().filter(number => not latest.segments.has(number)).min() is some(gone) {
+    return :missing_segment(gone)
+  }
+
+  next = earlier.used.segment + 1
+  if latest.segments.keys().any(number => number > next) { :damaged_journal } else { none }
+}
+
+test "any earlier journal is refused if the segments show that it's old, and else opens" (
+  seed: u64,
+) {
+  var rng = random.new(seed), index = Index.open("db"), history = Map<List<u8>, Layout>()
+  for _ in 0..60 {
+    history[io.read("db/journal")] = index.catalog.layout
+    index.attempt(draw_step(edit rng, index.segments().map(each => each.number)))
+  }
+
+  latest = copy index.catalog.layout
+  index.close()
+  for records, earlier in history {
+    copy_folder("db", "copy")
+    Fs.files["copy/journal"] = concat([records, ["", "1234abcd C"][rng.below(2)]])
+    Fs.files["copy/commit.tmp"] = []
+    refusal = refusal_of("copy")
+    expect refusal == refusal_due(earlier, latest)
+    if refusal is none { expect Index.open("copy").catalog.layout == earlier }
+  }
 }
