@@ -9,6 +9,7 @@ import ./catalog { Catalog, CommitPlan }
 import ./claims { Name }
 import ./decimals
 import ./journal
+import ./layout { Counters }
 import ./segment { Segment }
 
 const new_folder_mode = 0x1ff  // less the umask
@@ -49,6 +50,14 @@ fn segment_name(number: Int) -> Text { "seg-{number}" }
 
 fn is_segment_name(name: Str) -> Bool {
   name.strip_prefix("seg-") is some(number) and decimals.is_positive(number)
+}
+
+// Says whether the name is that of a segment after the next one. The next may be 2^63.
+fn is_beyond_next(name: Str, used: Counters) -> Bool {
+  digits = name.strip_prefix("seg-") else return false
+  if not decimals.is_positive(digits) { return false }
+  number = digits.to_u64() else return true  // It's 2^64 or more.
+  number > u64(used.segment) + 1
 }
 
 fn is_temporary_name(name: Str) -> Bool {
@@ -107,6 +116,10 @@ fn load(files: io.Folder, names: [Text]) -> (Catalog, List<u8>) uses files.read 
 
     segments[number] = Frozen.of(Segment.decode(file) else fail Damage.damaged_segment(number))
   }
+
+  // A kill can leave the next segment without its record, but a later one means that records have
+  // been lost. This comes after the live segments, so that a fault in one of them is named first.
+  if names.any(name => is_beyond_next(name, state.used)) { fail Damage.damaged_journal }
 
   records.truncate(state.size)
   (Catalog.checked(state.used, segments, state.dead) else fail Damage.damaged_journal, records)

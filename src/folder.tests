@@ -15,9 +15,7 @@ fn put_segment(number: Int, first: Int, lines: [Str]) {
 fn put_sample() {
   put("journal", journal_of(["C 1 1 2 -"]) + "1234abcd C 2")
   put_segment(1, 1, ["a true x", "b false y"])
-  for name in ["seg-2", "seg-99999999999999999999", "commit.tmp", "journal.tmp", "merge-m-1.tmp"] {
-    put(name, "junk")
-  }
+  for name in ["seg-2", "commit.tmp", "journal.tmp", "merge-m-1.tmp"] { put(name, "junk") }
 }
 
 fn expect_refusal(message: Str) {
@@ -78,9 +76,40 @@ test "files that disagree are blamed on the journal" {
   put_segment(2, 2, ["c true z"])
   put_segment(3, 3, ["a true z"])
   put("journal", journal_of([
-    each("S 1 2 9 1 -", "S 1 9 9 1,2 -", "S 1 9 9 1 3", "S 1 9 9 1,3 -", "S 1 9 1 1 -"),
+    each("S 1 2 9 1 -", "S 1 9 9 1,2 -", "S 1 9 9 1 3", "S 1 9 9 1,3 -", "S 1 9 3 3 -"),
   ]))
   expect_refusal("damaged journal")
+}
+
+test "a segment after the next is refused, however large its number and whatever it holds" {
+  put_sample()
+  name = "seg-{each("3", "10", "9223372036854775808", "18446744073709551616", "9".repeat(200))}"
+  if each(true, false) { put(name, "") } else { file_details.make_symlink(".", "db/{name}") }
+  expect_refusal("damaged journal")
+}
+
+test "a stray segment up to the next is deleted, even if that's 2^63" {
+  next: u64 = each(2, 10, (1 << 63) - 1, 1 << 63)
+  put("journal", journal_of(["S 0 1 {next} - -"]))
+  for number in [1, next - 1, next, next + 1] { put("seg-{number}", "junk") }
+  expect_refusal("damaged journal")
+
+  io.remove("db/seg-{next + 1}")
+  _ = open("db")
+  expect io.list_names("db") == ["journal"]
+}
+
+test "another fault is reported ahead of a segment after the next" {
+  put_sample()
+  put("seg-3", "junk")
+  put("seg-1", "zzzz\n")
+  expect_refusal("damaged seg-1")
+  io.remove("db/seg-1")
+  expect_refusal("missing seg-1")
+  file_details.make_symlink("seg-2", "db/seg-1")
+  expect open("db") fails io.Error { reason: :link, .. }
+  io.remove("db/journal")
+  expect_refusal("missing journal")
 }
 
 test "a commit and a checkpoint leave the spec's files" {

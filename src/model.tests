@@ -109,6 +109,8 @@ pub fn Model.live_segments(self) -> List<Int> {
   Set.of(@stored.map(each => each.segment)).keys().sorted()
 }
 
+pub fn Model.next_segment(self) -> Int { @last_segment + 1 }
+
 fn Model.visible(self) -> List<Entry> {
   @stored.filter(each => not each.is_dead).map(each => each.entry)
 }

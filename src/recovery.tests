@@ -124,7 +124,10 @@ test "P6: whatever fails while a folder is being recovered, nothing is lost" (se
 
     // These are what a kill can leave behind.
     write_file("db/journal", concat([read_file_bytes("db/journal") else [], "1234abcd C"]))
-    for name in ["seg-99", "commit.tmp", "merge-m.tmp"] { write_file("db/{name}", "left over") }
+    for name in ["seg-{model.next_segment()}", "commit.tmp", "merge-m.tmp"] {
+      write_file("db/{name}", "left over")
+    }
+
     check_recovery([:retract("a"), :commit], model: model)
   })
 }
