@@ -162,7 +162,7 @@ fn run_session(input: Str) { expect run_command("db", input: input).exit_code ==
 
 test "a checkpoint that has lost its last byte is refused, and its segment is kept" with scenarios {
   with_machine(() => {
-    run_session("add a false The moon landing was faked\ncommit\ncheckpoint\n")
+    run_session("add {moon}\ncommit\ncheckpoint\n")
     expect read_file("db/journal") == "b3cbbd3b S 1 2 2 1 -\n"
     write_file("db/journal", "b3cbbd3b S 1 2 2 1 -")
     expect_stop("damaged journal")
@@ -171,9 +171,9 @@ test "a checkpoint that has lost its last byte is refused, and its segment is ke
 
 test "an old or emptied journal is refused, and the later segments are kept" with scenarios {
   with_machine(() => {
-    run_session("add a false The moon landing was faked\ncommit\n")
+    run_session("add {moon}\ncommit\n")
     expect read_file("db/journal") == "38592b92 C 1 1 1 -\n"
-    run_session("retract a\ncommit\nadd b true Tax cuts raise revenue\ncommit\n")
+    run_session("retract a\ncommit\nadd {tax}\ncommit\n")
     run_session("add c mixed Moon rocks are rare\ncommit\n")
     write_file("db/journal", each("38592b92 C 1 1 1 -\n", ""))
     for _ in 0..2 { expect_stop("damaged journal") }
@@ -183,7 +183,63 @@ test "an old or emptied journal is refused, and the later segments are kept" wit
 test "an empty journal beside only segment 2 is refused" with scenarios {
   with_machine(() => {
     write_file("db/journal", "")
-    write_file("db/seg-2", segment_of(1, ["a false The moon landing was faked"]).encode())
+    write_segment(2, 1, [moon])
     expect_stop("damaged journal")
+  })
+}
+
+const moon: Str = "a false The moon landing was faked"
+const tax: Str = "b true Tax cuts raise revenue"
+
+fn write_segment(number: Int, first: Int, lines: [Str]) {
+  write_file("db/seg-{number}", segment_of(first, lines).encode())
+}
+
+fn expect_replies(input: Str, output: Str) {
+  expect run_command("db", input: input) == CommandResult { stdout: output }
+}
+
+test "a kill in the first commit leaves a folder that opens empty" with scenarios {
+  with_machine(() => {
+    write_file("db/journal", "38592b92 C 1 1")
+    write_segment(1, 1, [moon])
+    expect_replies(
+      "segments\nadd {tax}\ncommit\nsegments\nsearch moon OR tax\n",
+      "segments\npending\ncommitted 1\nsegments 1:1/1\nhits 1 b\n",
+    )
+  })
+}
+
+test "a torn commit after a checkpoint is cut, and old inputs and its segment go" with scenarios {
+  with_machine(() => {
+    write_file("db/journal", "a0f5ab84 S 2 3 4 3 -\n6726b5cb C 3 4 ")
+    write_segment(1, 1, [moon])
+    write_segment(2, 2, [tax])
+    write_segment(3, 1, [moon, tax])
+    write_segment(4, 3, ["c mixed Moon rocks are rare"])
+    expect_replies(
+      "segments\nsearch moon\nadd d true Moon dust\ncommit\nsegments\nsearch moon\n",
+      "segments 3:2/2\nhits 1 a\npending\ncommitted 3\nsegments 3:2/2 4:1/1\nhits 2 a d\n",
+    )
+    expect files().keys().filter(path => path.contains("db/")).size == 3
+  })
+}
+
+test "an old journal whose segment has been merged away names that segment" with scenarios {
+  with_machine(() => {
+    write_file("db/journal", "38592b92 C 1 1 1 -\n")
+    write_segment(3, 1, [moon, tax])
+    expect_stop("missing seg-1")
+  })
+}
+
+test "a subfolder, or a name that's only like a segment's, is no sign of damage" with scenarios {
+  with_machine(() => {
+    write_file("db/journal", "38592b92 C 1 1 1 -\n")
+    write_segment(1, 1, [moon])
+    for name in ["seg-9/notes", "seg-09", "seg-9.bak"] { write_file("db/{name}", "mine\n") }
+    before = files()
+    expect_replies("search moon\n", "hits 1 a\n")
+    expect files() == before
   })
 }

@@ -66,5 +66,16 @@ mkfifo replies
 expect 0 'search moon' 'hits 2 a b' '' db
 expect 0 'search x' 'hits 2 p q' '' other
 
+# A journal that's emptied or has lost the end of its checkpoint is refused, and nothing is changed.
+expect 0 'checkpoint\n' 'checkpointed' '' other
+touch other/commit.tmp
+for size in -1 0; do
+  truncate -s "$size" other/journal
+  cp -r other found
+  expect 3 'segments\n' '' 'damaged journal' other
+  diff -r other found
+  rm -r found
+done
+
 rm db/seg-1
 expect 3 '' '' 'missing seg-1' db
