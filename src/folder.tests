@@ -169,6 +169,38 @@ test "a record that was neither flushed nor cut off is safe once the folder has 
   expect not open("db").1.has("a")
 }
 
+fn commit_claim(edit folder: Folder, edit catalog: Catalog, id: Str) {
+  plan = catalog.plan_commit([claim_of("{id} true x")], [])
+  folder.commit(plan)
+  catalog.apply_commit(plan)
+}
+
+// If b's record could still be lost once c's segment is there, the folder would be refused.
+test "a power cut after a failed flush and a reopening leaves no segment beyond the next" {
+  var (folder, catalog) = open("db")
+  commit_claim(edit folder, edit catalog, "a")
+  Disk.syncs_before_failure = 2  // the segment's and the folder's
+  if each(true, false) { Disk.truncate_and_reopen.answer_next(:failed(:other)) }
+  expect commit_claim(edit folder, edit catalog, "b") fails io.Error { .. }
+  expect io.exists("db/seg-2")
+  Disk.syncs_before_failure = none
+
+  Disk.power_loss_after = each(0..30)
+  room = Fs.free_bytes
+  var acknowledged: List<Text> = ["a"]
+  {
+    if each(true, false) { Fs.free_bytes = 0 }
+    (folder, catalog) = open("db")
+    Fs.free_bytes = room
+    commit_claim(edit folder, edit catalog, "c")
+    acknowledged.push("c")
+  } catch io.Error(_) {}
+
+  Disk.restart(each(0..10))
+  (_, reopened) = open("db")
+  expect acknowledged.all(id => reopened.has(id))
+}
+
 test "a folder can be opened on a full disk" {
   put("journal", journal_of(["C 1 1 1 -"]) + "torn")
   put_segment(1, 1, ["a true x"])
