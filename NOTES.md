@@ -29,7 +29,8 @@
   together, and reports the first breach.
 - Once its checks pass, opening replaces the journal by a flushed copy of its complete records, by
   way of `journal.tmp`. Otherwise a record whose flush had failed could be shown and then lost at a
-  power cut. If there's no room for the copy, it cuts and flushes the journal in place.
+  power cut. If there's no room for the copy, it writes the last record again, and cuts and flushes
+  the journal in place.
 - Once number 2^63-1 has been used, a checkpoint writes 2^63 as the next number.
 - A listed segment number above 2^63-1 is well formed and not live, so it gives `unknown`.
 - A `merge end` that gets `error full` leaves the merge open. That check comes before the wait for

@@ -155,10 +155,19 @@ fn renew_journal(files: io.Folder, records: [u8]) {
     reason: :full | :too_large | :exists,
     ..,
   } {
+    rewrite_last_record(files, records)
     return
   }
 
   files.rename("journal.tmp", "journal", durable: false)
+}
+
+// Writes the same bytes again, so that the next flush saves them. That's second best to a copy: it
+// may not save a record that began a new block, and some disks need room even for this.
+fn rewrite_last_record(files: io.Folder, records: [u8]) {
+  start = if records[..records.size - 1].find_last('\n') is some(end) { end + 1 } else { 0 }
+  file = files.open_to_write("journal", create: false)
+  file.write_at(start, records[start..]) catch io.Error { reason: :full | :too_large, .. } {}
 }
 
 // Writes a commit (R6).

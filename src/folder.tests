@@ -205,6 +205,12 @@ test "a folder can be opened on a full disk" {
   put("journal", journal_of(["C 1 1 1 -"]) + "torn")
   put_segment(1, 1, ["a true x"])
   Fs.free_bytes = 0
+
+  // Some disks have no room even to write over what's there.
+  if each(false, true) {
+    for _ in 0..2 { Disk.write_at.answer_next(:failed(:full)) }
+  }
+
   expect open("db").1.has("a")
   expect contents_of("journal") == journal_of(["C 1 1 1 -"])
   expect io.list_names("db") == ["journal", "seg-1"]

@@ -66,6 +66,14 @@ mkfifo replies
 expect 0 'search moon' 'hits 2 a b' '' db
 expect 0 'search x' 'hits 2 p q' '' other
 
+# A journal that can't be renewed by a copy is mended in place, and keeps its records.
+cp other/journal records
+printf torn >> other/journal
+mkdir other/journal.tmp
+expect 0 'search x' 'hits 2 p q' '' other
+cmp records other/journal
+rmdir other/journal.tmp
+
 # A journal that's emptied or has lost the end of its checkpoint is refused, and nothing is changed.
 expect 0 'checkpoint\n' 'checkpointed' '' other
 touch other/commit.tmp
