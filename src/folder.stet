@@ -71,8 +71,9 @@ spec fn number_in(name: Str) -> Int { value_of_digits(name.bytes.strip_prefix("s
 
 // Opens the folder, which is made if it's absent, and recovers from any kill (R16, R17).
 pub fn open(path: Path) -> (Folder, Catalog) {
-  // Nothing is cut or deleted until every check has passed.
+  // Nothing is cut or deleted until every check has passed, or in a folder that's refused.
   claim before repair(_, _, _, _, _) { load returned _ }
+  claim if fails Damage(_) { repair never called }
   claim never uses files except [
     files.read,
     file_details.make_folder,
@@ -82,10 +83,13 @@ pub fn open(path: Path) -> (Folder, Catalog) {
 
   // Only a temporary file is deleted, or a segment that's no later than the next one.
   claim before io.Folder.remove(_, name, _) {
-    is_temporary_name(name)
-      or (is_segment_name(name)
+    if name.starts_with("seg-") {
+      is_segment_name(name)
         and last load returned loaded
-        and number_in(name) <= loaded.0.layout.used.segment + 1)
+        and number_in(name) <= loaded.0.layout.used.segment + 1
+    } else {
+      is_temporary_name(name)
+    }
   }
 
   if not io.exists(path) {
