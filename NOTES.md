@@ -1,15 +1,9 @@
 # Notes
 
 ## Open questions about the spec
-- R16 ends "A breach of this last sentence's predecessor is blamed on `journal`". That is read as
-  the sentence just before it: a document that's too high or in two segments, a dead document in no
-  segment, or an ID that's visible twice gives `damaged journal`.
-- R16 doesn't compare a `C` record's COUNT with what its segment holds, so opening doesn't either. A
-  live segment that's swapped for another well-formed one can pass, and can bring back a withdrawn
-  claim. Should it be refused? COUNT would catch only some swaps. The rest need more in the journal.
-- By R16 and R17, a journal that has lost its end is taken for a torn write. Losing one byte can
-  undo a retraction, or after a checkpoint make opening delete every segment. Should a torn `S`
-  record, or stray segments that no kill could have left, be `damaged journal`?
+- Should R16 take a last record that has zero bytes in it for a torn write? If a record spans two
+  sectors, a power cut can keep the second, with the LF, and lose the first. R16 calls that
+  `damaged journal`, so it's refused and nothing is deleted, though rule 7 would have it open.
 
 ## What must always hold
 1. A claim that I withdrew is never shown again, whatever merges were open and whenever the process
@@ -17,8 +11,10 @@
 2. What was acknowledged is never lost, and what wasn't is wholly done or not done at all.
 3. A merge or a checkpoint never changes what a search finds.
 4. A search finds exactly the visible claims that match, oldest document first.
-5. A folder that breaks R16 is refused, and is left as it was found.
+5. A folder that breaks R16 is refused, and a folder that's refused is left exactly as it was found.
 6. A refused operation changes nothing.
+7. A folder that a kill or a power cut left still opens, with everything that was acknowledged.
+8. Opening never deletes a segment numbered above the next segment number.
 
 ## Other rules
 - A segment is well formed only if its `T` lines are exactly those that its texts give. One with no
@@ -38,8 +34,8 @@
 - `merge drop` and the end of input delete the merge's temporary file.
 - A subfolder is never deleted, even if it has a segment's or a temporary file's name. A write that
   needs that name fails with `storage`.
-- FOLDER may be a link, but no link inside it is followed. A journal or a live segment that's a link
-  is `storage`, exit 4, and no file is changed.
+- FOLDER may be a link, but no link inside it is followed. A link named `seg-S` that isn't live
+  counts as a stray segment, wherever it leads.
 - The index keeps to the folder that it opened, even if that's renamed or FOLDER comes to lead to
   another. But a worker then can't write, so until it's reopened `merge end` gives `error storage`.
 - In the library, opening a folder drops the open merges of any earlier Index on it.

@@ -45,10 +45,26 @@ with its earlier Index but close it.
 The index is held in memory. A million claims of 20 words took about 6 s to add, 5 s to open and
 650 MB to hold. Merging them all took 6 s and 1.7 GB.
 
+## Looking after a folder
+- **Restore a backup whole, into an empty folder.** Don't mix files from different times.
+- **A short journal isn't always noticed.** Opening stops with `damaged journal`, and changes no
+  file, if the journal is a torn checkpoint or a segment is numbered above the journal's next one.
+  But a journal that has lost only its last records, with no such segment to show it, can't be told
+  from a kill, so it still opens. Those commits are undone, a claim that they withdrew comes back,
+  and a segment with the next number is deleted. That includes an emptied journal beside only `seg-1`.
+- **A live segment that's swapped** for another well-formed one is outside the promises. Opening may
+  not notice, and a withdrawn claim can come back.
+- **Run one driver at a time.** No lock is taken, and even a search by a second driver can break the
+  first's work, since opening deletes the files that the first is writing.
+- **The folder's mode is what keeps an index private.** New segments get default permissions.
+- **A query's time has no limit.** A very long one can take minutes on a large index.
+- **After `storage`, make room before reopening.** Opening saves a record whose flush had failed by
+  copying the journal. With no room for that, a power cut may still lose that record and those after
+  it, and the folder may then be refused.
+
 ## What's proved
 These hold for every call that returns. That no call panics is only tested. They also suppose that
-nothing else changes the folder's files: if the journal is cut short, or a segment is swapped for
-another well-formed one, opening may not notice, and a withdrawn claim can come back (REVIEWS.md).
+nothing else changes the folder's files.
 
 **Searching** (src/index.stet, search.stet, segment.stet, words.stet)
 - Given a parsed query, a search returns every visible claim that matches, once each and oldest
@@ -92,8 +108,10 @@ another well-formed one, opening may not notice, and a withdrawn claim can come 
   merge succeeds only once its record is flushed, and a merge deletes its inputs only after that.
 - Once a commit, a checkpoint or the recording of a merge has failed to write, none of them writes
   again. A worker's failure only drops its own merge.
-- Opening cuts and deletes nothing until its checks have passed. Which files it then deletes is only
-  tested, as are all the files' names, and what a disk keeps in a crash.
+- Opening cuts and deletes nothing until its checks have passed, so nothing in a folder that it finds
+  damaged. It never deletes a segment numbered above the next number that it read from the journal.
+  That it refuses such a folder or a torn checkpoint, and which of the other files it deletes, are
+  only tested, as are the names that files are written under, and what a disk keeps in a crash.
 
 ## What's checked as it runs
 - On opening, each live segment is indexed afresh from its claims, and has to give the file's bytes.
@@ -110,6 +128,8 @@ another well-formed one, opening may not notice, and a withdrawn claim can come 
   fault of its sessions, some of which begin by recovering a used folder. Several faults at once
   need `--for`. test/kill.py also kills the real program.
 - **P7.** Each byte of a sample segment is changed in turn. Opening fails and changes no file.
+- A random session's checkpoint is refused wherever it's cut after its `S`. Each of a session's
+  earlier journals, put beside its last segments, is refused or opens just as R16 says.
 - Generated records and segments read back as they were written, and after each step of a random
   session, opening the folder gives the state that's in memory.
 - An index keeps to its own folder if that's moved, and an earlier index's workers don't touch a

@@ -21,7 +21,8 @@ several faults at once, passed.
    took 94 s (now 7), and 10,000 merges beside a million dead documents took 45 s (now 2).
 
 ### For the owner to decide
-The spec asks for these or allows them, so they're unchanged.
+The spec asked for these or allowed them, so the review left them. The owner has since decided: R16
+now refuses the cases of 1 that no kill could leave, and README.md gives the rest as limits.
 1. **A journal that's cut short loses data with no warning.** Remove its last byte after a commit
    that retracts: the claim is a hit again. Do so after a checkpoint: the index opens empty, and
    every segment is deleted. No kill can tear an `S` record, so that case could be refused.
