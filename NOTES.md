@@ -1,24 +1,28 @@
 # Notes
 
 ## Open questions about the spec
-- Should R16 take a last record that has zero bytes in it for a torn write? If a record spans two
-  sectors, a power cut can keep the second, with the LF, and lose the first. R16 calls that
-  `damaged journal`, so it's refused and nothing is deleted, though rule 7 would have it open.
+None.
 
 ## What must always hold
 1. A claim that I withdrew is never shown again, whatever merges were open and whenever the process
    was killed.
 2. What was acknowledged is never lost, and what wasn't is wholly done or not done at all.
 3. A merge or a checkpoint never changes what a search finds.
-4. A search finds exactly the visible claims that match, oldest document first.
+4. A search finds exactly the visible claims that match, oldest document first, whichever format
+   holds them.
 5. A folder that breaks R16 is refused, and a folder that's refused is left exactly as it was found.
 6. A refused operation changes nothing.
-7. A folder that a kill or a power cut left still opens, with everything that was acknowledged.
+7. A folder that a kill or a power cut left still opens, with everything that was acknowledged. The
+   exceptions are README.md's limits on power cuts, such as a last record that holds zero bytes.
 8. Opening never deletes a segment numbered above the next segment number.
+9. Every folder that opened before format 2 still opens with the same claims, and a changed byte in
+   a live segment of either format is refused.
+10. Making one of a phrase's words a prefix never loses a claim that the phrase matched.
+11. Words are read by Unicode 17.0's tables. Other tables must not slip in unnoticed.
 
 ## Other rules
-- A segment is well formed only if its `T` lines are exactly those that its texts give. One with no
-  claims is never written, but is accepted.
+- A segment is well formed only if its `T` lines are exactly those that its texts give by its
+  format's rule. One with no claims is never written, but is accepted.
 - These are `damaged journal`: an `M` record with no inputs, a `C` record whose SEG is `-` when COUNT
   isn't 0 or the other way round, and a live segment at or above the next segment number.
 - Opening checks the journal, then each live segment by ascending number, then how they fit
