@@ -52,6 +52,9 @@ The index is held in memory. A million claims of 20 words took about 6 s to add,
   But a journal that has lost only its last records, with no such segment to show it, can't be told
   from a kill, so it still opens. Those commits are undone, a claim that they withdrew comes back,
   and a segment with the next number is deleted. That includes an emptied journal beside only `seg-1`.
+- **A power cut can leave a folder that's refused.** If the journal's last record spans two sectors,
+  the disk may keep the second, with the LF, and leave zero bytes for the first. That's
+  `damaged journal`, and no file is changed, since the record could be an acknowledged retraction.
 - **A live segment that's swapped** for another well-formed one is outside the promises. Opening may
   not notice, and a withdrawn claim can come back.
 - **Run one driver at a time.** No lock is taken, and even a search by a second driver can break the

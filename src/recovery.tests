@@ -169,6 +169,19 @@ test "a checkpoint that has lost its last byte is refused, and its segment is ke
   })
 }
 
+test "a last record that has its LF but holds zero bytes is refused" with scenarios {
+  with_machine(() => {
+    run_session("add {moon}\ncommit\nretract a\ncommit\n")
+    var journal = read_file_bytes("db/journal") else panic("the commits wrote it")
+    start = journal.find_or_end('\n') + 1
+    for at in start..journal.size - 1 {
+      journal[at] = 0
+      write_file("db/journal", journal)
+      expect_stop("damaged journal")
+    }
+  })
+}
+
 test "an old or emptied journal is refused, and the later segments are kept" with scenarios {
   with_machine(() => {
     run_session("add {moon}\ncommit\n")
