@@ -3,6 +3,7 @@ import io
 import ./index { Index, MergeUnwritten, Refusal }
 import ./lines { Splitter }
 import ./operation { BadLine, Operation }
+import ./words
 
 const pending = "pending"
 
@@ -72,6 +73,10 @@ fn perform(edit index: Index, take operation: Operation) -> Text {
       listing("hits {hits.size}", hits)
     }
     :show(id) => "claim {index.show(id).fields()}"
+    :words(text) => {
+      found = words.split(text)
+      listing("words {found.size}", found)
+    }
     :segments => listing(
       "segments",
       index.segments().map(each => "{each.number}:{each.visible}/{each.stored}"),

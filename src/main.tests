@@ -122,6 +122,21 @@ test "the given examples of a folder that can't be opened" with scenarios {
   })
 }
 
+test "the given example of `words`" with scenarios {
+  with_machine(() => expect_session([
+    ("words Straße ﬁnal İzmir ΟΔΌΣ", "words 4 strasse final izmir οδοσ"),
+    (
+      "words don’t\u{200b} sto\u{200d}p… 40°C ❤\u{fe0f}👍\u{1f3fd} 10² vacc*ne",
+      "words 11 don t stop 40 ° c ❤ 👍 10² vacc ne",
+    ),
+    ("words टीका। 疫苗，安全", "words 3 टीका 疫苗 安全"),
+    ("words — “” …", "words 0"),
+    ("words", "error missing"),
+    ("words a\tb", "error syntax"),
+    ("commit", "nothing"),
+  ]))
+}
+
 test "there has to be exactly one argument" with scenarios {
   with_machine(() => {
     for arguments in ["", "a b"] {

@@ -1,5 +1,5 @@
 // Reads a line of the driver's input. The checks are made in the order of the spec's Failures.
-import ./claims { Claim, Name }
+import ./claims { Claim, ClaimText, Name }
 import ./decimals
 import ./lines
 import ./query { Query }
@@ -14,6 +14,7 @@ pub type Operation =
   | rollback
   | search(Query)
   | show(Name)
+  | words(ClaimText)
   | segments
   | begin_merge(Name, segments: List<Int>)
   | end_merge(Name)
@@ -34,6 +35,7 @@ pub fn parse(line: [u8]) -> Operation {
     "rollback" => without_fields(:rollback, rest)
     "search" => :search(parse_query(rest))
     "show" => :show(parse_name(rest))
+    "words" => :words(parse_text(rest))
     "segments" => without_fields(:segments, rest)
     "merge" => parse_merge(rest else fail BadLine.operation)
     "checkpoint" => without_fields(:checkpoint, rest)
@@ -82,6 +84,12 @@ fn parse_claim(rest: Str?) -> Claim {
   (_, after_verdict) = required(after_id).cut(' ')
   if required(after_verdict).size > claims.max_text_bytes { fail BadLine.long }
   Claim.parse(fields) else fail BadLine.syntax
+}
+
+fn parse_text(rest: Str?) -> ClaimText {
+  text = required(rest)
+  if text.size > claims.max_text_bytes { fail BadLine.long }
+  ClaimText.of(text) else fail BadLine.syntax
 }
 
 fn parse_query(rest: Str?) -> Query {

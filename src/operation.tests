@@ -40,6 +40,14 @@ test "TEXT and QUERY may have 65,536 bytes, and more is reported before a malfor
 
 expect parse("search  ") fails BadLine.query
 
+test "the TEXT of `words` is checked as in `add`" {
+  expect parse("words  x y ") == :words(" x y ")
+  expect parse(each("words", "words ")) fails BadLine.missing
+  expect parse("words a{each("\t", "\r", "\u{7f}")}") fails BadLine.syntax
+  expect parse("words {"é".repeat(32_768)}") succeeds
+  expect parse("words {"\u{ad}".repeat(32_768)}\t") fails BadLine.long
+}
+
 test "merge operations" {
   expect parse("merge begin m") == :begin_merge("m", [])
   expect parse("merge begin 1 3 2 3") == :begin_merge("1", [3, 2, 3])

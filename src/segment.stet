@@ -11,7 +11,7 @@ const header = "segment 1\n"
 pub data Document { number: Int, content: Claim }
 
 pub spec fn Document.has_word_at(self, word: Str, position: Int) -> Bool {
-  words.words_in(@content.text).get(position) == some(word.bytes)
+  words.words_in(@content.text, :legacy).get(position) == some(word.bytes)
 }
 
 // Every occurrence of one word, by row and then by position. A row is an index into a segment's
@@ -110,9 +110,9 @@ pub fn Segment.new(take documents: List<Document>) -> Segment {
 
     rows_by_verdict[Int(document.content.verdict)].add(row)
     lowered = document.content.text.lower_ascii()
-    spec all = words.words_in(document.content.text)
+    spec all = words.words_in(document.content.text, :legacy)
     var position = 0
-    for word in words.Runs(lowered) {
+    for word in words.Runs(lowered, :legacy) {
       invariant position >= 0 and every _, entry in postings { entry.ends_before(row, position) }
       invariant position <= all.size and _rest.remaining() == all[position..]
       invariant indexes(postings, documents, row, position)

@@ -1,29 +1,110 @@
 // Splits a text into words (R11).
+import unicode
+import unicode/forms
 
-// Every byte of a code point above U+007F is at least 0x80, so words can be found byte by byte.
-fn is_word_byte(byte: u8) -> Bool { byte is 'a'..='z' | 'A'..='Z' | '0'..='9' | 0x80..=0xff }
+// Format 2's files have to match these tables exactly, so other tables would have sound segments
+// refused as damaged. This stops the build if the toolchain's change. They'd need a new format.
+type TablesVersion = Text where it == "17.0.0"
+pub const tables_version: TablesVersion = unicode.version
 
-// R11: the words are the maximal runs of ASCII letters, ASCII digits and code points above U+007F.
-pub spec fn runs_in(bytes: [u8]) -> [[u8]] {
-  claim result.size <= bytes.size
+// `current` is R11. `legacy` is the rule that it replaced, which only checks format 1's files.
+pub type Rule = current | legacy
 
-  bytes.split_where(byte => is_separator(byte)).filter(run => run.size > 0)
+// What a character is to R11's step 4.
+type Role = in_run | alone | separator
+
+// The words of a text, as the spec has them.
+pub spec fn words_in(text: Str, rule: Rule) -> [[u8]] { runs_in(folded_form(text, rule), rule) }
+
+pub spec fn folded_form(text: Str, rule: Rule) -> [u8] {
+  if rule is :legacy { return text.lower_ascii().bytes }
+  decomposed = forms.normalize_spec(:nfd, utf8_chars(text))
+  unicode.fold_full_spec(decomposed.filter(code => is_kept(code)))
 }
 
-spec fn is_separator(byte: u8) -> Bool { not (byte.is_letter() or byte.is_digit() or byte > 0x7f) }
-
-pub spec fn words_in(text: Str) -> [[u8]] { runs_in(text.lower_ascii().bytes) }
-
-// Yields a text's words in order, without changing their case.
-pub type Runs { rest: Str }
-
-pub fn Runs.new(text: Str) -> Runs {
-  claim result.remaining() == runs_in(text.bytes)
-
-  Runs { rest: text }
+spec fn is_kept(code: Int) -> Bool {
+  not (0x300 <= code <= 0x36f or 0xfe00 <= code <= 0xfe0f)
+    and 0 <= code <= 0x10ffff
+    and Char.of(u32(code)) is some(char)
+    and unicode.category(char).label != "Cf"
 }
 
-pub spec fn Runs.remaining(self) -> [[u8]] { runs_in(@rest.bytes) }
+pub spec fn runs_in(bytes: [u8], rule: Rule) -> [[u8]] {
+  decreases bytes.size
+
+  (char, width) = bytes.decode_char(0) else return []
+  size = run_end(bytes, 0, rule)
+  if size > 0 { return [bytes[..size]] + runs_in(bytes[size..], rule) }
+  if is_symbol(char, rule) { return [bytes[..width]] + runs_in(bytes[width..], rule) }
+  runs_in(bytes[width..], rule)
+}
+
+spec fn run_end(bytes: [u8], at: Int, rule: Rule) -> Int {
+  require 0 <= at <= bytes.size
+  decreases bytes.size - at
+  claim at <= result <= bytes.size
+
+  (char, width) = bytes.decode_char(at) else return at
+  if joins_run(char, rule) { run_end(bytes, at + width, rule) } else { at }
+}
+
+spec fn joins_run(char: Char, rule: Rule) -> Bool {
+  match rule {
+    :current => unicode.category(char).label[0] is 'L' | 'M' | 'N'
+    :legacy => char.lower_ascii() is 'a'..='z' or char.is_digit() or Int(char) > 0x7f
+  }
+}
+
+spec fn is_symbol(char: Char, rule: Rule) -> Bool {
+  rule is :current and unicode.category(char).label == "So"
+}
+
+// R11's steps 1 to 3.
+pub fn fold(text: Str, rule: Rule = :current) -> Text {
+  claim result.bytes == folded_form(text, rule)
+
+  if rule is :legacy or text.is_ascii() { return text.lower_ascii() }
+
+  var kept: Text = ""
+  for char in unicode.nfd(text).chars {
+    if not is_dropped(char) { kept.push_char(char) }
+  }
+
+  unicode.fold_full(kept)
+}
+
+fn is_dropped(char: Char) -> Bool {
+  char is '\u{300}'..='\u{36f}' | '\u{fe00}'..='\u{fe0f}' or unicode.category(char) is :format
+}
+
+fn role(char: Char, rule: Rule) -> Role {
+  claim (result is :in_run) == joins_run(char, rule)
+  claim (result is :alone) == is_symbol(char, rule)
+
+  if char is 'a'..='z' | 'A'..='Z' | '0'..='9' { return :in_run }
+  if char <= '\u{7f}' { return :separator }
+  if rule is :legacy { return :in_run }
+
+  match unicode.category(char) {
+    :uppercase_letter | :lowercase_letter | :titlecase_letter | :modifier_letter | :other_letter =>
+      :in_run
+    :nonspacing_mark | :spacing_mark | :enclosing_mark => :in_run
+    :decimal_number | :letter_number | :other_number => :in_run
+    :other_symbol => :alone
+    else => :separator
+  }
+}
+
+// Yields the words of a text that has been folded, in order. `rest` is what follows the last one.
+pub type Runs { pub readonly rest: Str, rule: Rule }
+
+pub fn Runs.new(folded: Str, rule: Rule = :current) -> Runs {
+  claim result.remaining() == runs_in(folded.bytes, rule)
+
+  Runs { rest: folded, rule }
+}
+
+pub spec fn Runs.remaining(self) -> [[u8]] { runs_in(@rest.bytes, @rule) }
 
 pub Runs is Iterator {
   fn next(edit self) -> Str? {
@@ -33,33 +114,42 @@ pub Runs is Iterator {
       (old self).remaining().size == 0 and @remaining().size == 0
     }
 
-    proof skip_gap(@rest.bytes, @rest.bytes.find_where(is_word_byte) else @rest.size)
-    start = @rest.bytes.find_where(is_word_byte) else return none
-    from_run = @rest[start..]
-    end = from_run.bytes.find_where(byte => not is_word_byte(byte)) else from_run.size
-    @rest = from_run[end..]
-    from_run[..end]
+    while @rest.bytes.decode_char(0) is some((char, width)) {
+      size = match role(char, @rule) {
+        :in_run => run_size(@rest, @rule)
+        :alone => width
+        :separator => {
+          @rest = @rest[width..]
+          continue
+        }
+      }
+
+      word = @rest[..size]
+      @rest = @rest[size..]
+      return word
+    }
+
+    none
   }
 }
 
-proof fn skip_gap(bytes: [u8], size: Int) {
-  require 0 <= size <= bytes.size, every at in 0..size { is_separator(bytes[at]) }
-  claim runs_in(bytes) == runs_in(bytes[size..])
+// Returns how many bytes the run at the start takes.
+fn run_size(bytes: [u8], rule: Rule) -> Size {
+  claim result == run_end(bytes, 0, rule)
 
-  if size > 0 { skip_gap(bytes[1..], size - 1) }
+  var size = 0
+  while bytes.decode_char(size) is some((char, width)) and role(char, rule) is :in_run {
+    size += width
+  }
+
+  size
 }
 
-// Returns the words, with their ASCII letters in lower case.
-pub fn split(text: Str) -> List<Text> {
-  claim result.map(word => word.bytes) == words_in(text)
+pub fn split(text: Str, rule: Rule = :current) -> List<Text> {
+  claim result.map(word => word.bytes) == words_in(text, rule)
 
-  lowered = text.lower_ascii()
+  folded = fold(text, rule)
   var words = List<Text>()
-  for word in Runs(lowered) { words.push(word) }
+  for word in Runs(folded, rule) { words.push(word) }
   words
 }
-
-expect split("COVID-19 is  5G!") == ["covid", "19", "is", "5g"]
-expect split("don't_stop") == ["don", "t", "stop"]
-expect split("ÉCOLE\u{a0}x—y z") == ["École\u{a0}x—y", "z"]
-expect split(" ?! @[`\{/: ").is_empty()
