@@ -137,6 +137,77 @@ test "the given example of `words`" with scenarios {
   ]))
 }
 
+test "the given example of claims pasted from the web" with scenarios {
+  with_machine(() => expect_session([
+    ("add a false He said “vaccines cause autism” on air", "pending"),
+    ("add b mixed Biden’s plan—announced Monday—costs €5bn…", "pending"),
+    ("add c false L’Élection à São\u{a0}Paulo était truquée", "pending"),
+    ("add d false ПУТИН: vac\u{ad}cines💉kill", "pending"),
+    ("commit", "committed 1"),
+    (`search "vaccines cause autism"`, "hits 1 a"),
+    ("search biden's 5bn", "hits 1 b"),
+    ("search plan BEFORE/1 monday", "hits 1 b"),
+    (`search election "SAO PAULO"`, "hits 1 c"),
+    ("search e\u{301}lection", "hits 1 c"),
+    ("search путин 💉", "hits 1 d"),
+    ("search vaccines NEAR/0 kill", "hits 0"),
+    ("search vaccines NEAR/1 kill", "hits 1 d"),
+    ("search NOT vaccines", "hits 2 b c"),
+    ("show c", "claim c false L’Élection à São\u{a0}Paulo était truquée"),
+  ]))
+}
+
+test "the given example of a folder in format 1" with scenarios {
+  first =
+    "segment 1\nD 1 a false “Vaccines” cause autism\nD 2 b mixed Biden’s plan—announced today\n"
+      + "T autism 1:2\nT biden’s 2:0\nT cause 1:1\nT plan—announced 2:1\n"
+      + "T today 2:2\nT “vaccines” 1:0\nE 5964a963\n"
+  second = "segment 1\nD 3 c true Élection plan\nT plan 3:1\nT Élection 3:0\nE 60245cd3\n"
+  with_machine(() => {
+    write_file("db/journal", "3a1f95cb C 1 1 2 -\n5a101790 C 2 2 1 1\n")
+    write_file("db/seg-1", first)
+    write_file("db/seg-2", second)
+    expect_session([
+      ("search biden BEFORE/3 today", "hits 1 b"),
+      ("search biden BEFORE/2 today", "hits 0"),
+      ("search vaccines", "hits 0"),
+      ("search election", "hits 1 c"),
+      ("add d false ELECTIONS—rigged", "pending"),
+      ("commit", "committed 3"),
+      ("merge begin m 1", "merging m 1"),
+      ("merge end m", "merged 4 claims 1 purged 1"),
+      ("search biden BEFORE/3 today", "hits 1 b"),
+      ("segments", "segments 2:1/1 3:1/1 4:1/1"),
+    ])
+    expect read_file("db/seg-2") == second
+    for number in [3, 4] {
+      expect read_file("db/seg-{number}")?.starts_with("segment 2\n") == true
+    }
+
+    expect_session([
+      ("search election OR elections OR biden", "hits 3 b c d"),
+      ("merge begin m 2 3 4", "merging m 2 3 4"),
+      ("merge end m", "merged 5 claims 3 purged 0"),
+      ("search election OR elections OR biden", "hits 3 b c d"),
+      ("search vaccines", "hits 0"),
+      ("show b", "claim b mixed Biden’s plan—announced today"),
+    ])
+  })
+}
+
+test "the given examples of word lists in the wrong format" with scenarios {
+  contents = each(
+    "segment 1\nD 1 c true Élection plan\nT election 1:0\nT plan 1:1\nE f436620b\n",
+    "segment 2\nD 1 c true Élection plan\nT plan 1:1\nT Élection 1:0\nE 29ebd683\n",
+  )
+  with_machine(() => {
+    write_file("db/journal", "38592b92 C 1 1 1 -\n")
+    write_file("db/seg-1", contents)
+    expect run_command("db", input: "search plan\n")
+      == CommandResult { exit_code: 3, stderr: "damaged seg-1\n" }
+  })
+}
+
 test "there has to be exactly one argument" with scenarios {
   with_machine(() => {
     for arguments in ["", "a b"] {

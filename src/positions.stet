@@ -1,6 +1,6 @@
 // Where phrases occur in one claim, and whether two of them are close together (R14).
 
-// A word's place in its claim. The longest text has 32,768 words.
+// A word's place in its claim. The text with the most, "a°a°…a", has 43,691 words.
 pub type Position = u16
 
 pub spec fn is_ascending(positions: [Position]) -> Bool {

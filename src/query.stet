@@ -82,9 +82,7 @@ fn proximity_token(digits: Str, is_ordered: Bool) -> Token {
   :proximity(Proximity { max_gap: gap, is_ordered })
 }
 
-fn phrase_token(text: Str) -> Token {
-  :phrase(Phrase.of(words.split(text, :legacy)) else fail BadQuery {})
-}
+fn phrase_token(text: Str) -> Token { :phrase(Phrase.of(words.split(text)) else fail BadQuery {}) }
 
 // Each method reads one rule of the grammar. `nesting` counts the parentheses that are open, which
 // are the only cause of recursion: chains of AND, OR and NOT are read by loops.

@@ -135,6 +135,11 @@ test "P6: whatever fails while a folder is being recovered, nothing is lost" (se
 test "P7: a changed byte in a live segment stops the driver, and no file changes" with scenarios {
   with_machine(() => {
     expect run_command("db", input: "add a true Tax é\ncommit\n").exit_code == 0
+    if each(false, true) {
+      write_file("db/seg-1", "segment 1\nD 1 a true Tax é\nT tax 1:0\nT é 1:1\nE e7f5a991\n")
+      expect_replies("search e\n", "hits 1 a\n")
+    }
+
     write_file("db/commit.tmp", "left over")
     write_file("db/journal", concat([read_file_bytes("db/journal") else [], "torn"]))
     sound = read_file_bytes("db/seg-1") else panic("the commit wrote it")

@@ -17,7 +17,7 @@ pub spec fn matches(document: Document, query: Query) -> Bool {
 }
 
 spec fn occurs_at(document: Document, phrase: Phrase, start: Int) -> Bool {
-  every offset, word in phrase { document.has_word_at(word, start + offset) }
+  every offset, word in phrase { document.has_word_at(word, start + offset, :current) }
 }
 
 spec fn has_phrase(document: Document, phrase: Phrase) -> Bool {
@@ -207,10 +207,8 @@ fn PhrasePostings.occurrences_in(self, row: Size) -> Occurrences {
 
   length = @words.size
 
-  // A word takes at least a byte. Without this, a huge phrase would be slow even on short claims.
-  if length > @segment.documents[row].content.text.size {
-    return Occurrences { starts: [], length }
-  }
+  // Without this, a huge phrase would be slow even on short claims.
+  if length > @segment.word_counts[row] { return Occurrences { starts: [], length } }
 
   Occurrences {
     starts: positions.phrase_starts(@words.map(word => word.positions_in(row))),

@@ -4,14 +4,18 @@ import crc
 import ./claims { Claim, Verdict }
 import ./decimals
 import ./positions { Position }
-import ./words
+import ./words { Rule }
 
-const header = "segment 1\n"
+// The formats differ only in the rule that their `T` lines follow.
+table header(rule: Rule) -> Str {
+  :legacy  => "segment 1"
+  :current => "segment 2"
+}
 
 pub data Document { number: Int, content: Claim }
 
-pub spec fn Document.has_word_at(self, word: Str, position: Int) -> Bool {
-  words.words_in(@content.text, :legacy).get(position) == some(word.bytes)
+pub spec fn Document.has_word_at(self, word: Str, position: Int, rule: Rule) -> Bool {
+  words.words_in(@content.text, rule).get(position) == some(word.bytes)
 }
 
 // Every occurrence of one word, by row and then by position. A row is an index into a segment's
@@ -54,13 +58,16 @@ fn Postings.push(edit self, row: Size, position: Position) {
 pub type Segment {
   pub readonly documents: List<Document>,
   pub readonly postings: Map<Text, Postings>,
+  pub readonly word_counts: List<Size>,  // by row
   rows_by_verdict: [BitSet; 4],
 }
   claim every i in 0..@documents.size {
     every j in 0..i { @documents[j].number < @documents[i].number }
   }
-  // The postings have every word of every document, and nothing else.
-  claim indexes(@postings, @documents, @documents.size, 0)
+  // The postings have every word of every document, and nothing else. They follow R11, whichever
+  // format the segment was read from.
+  claim indexes(@postings, @documents, :current, @documents.size, 0)
+  claim counts_words(@word_counts, @documents, :current)
   claim indexes_verdicts(@rows_by_verdict, @documents)
 
 pub spec fn is_posted(postings: Map<Text, Postings>, word: Str, row: Int, position: Int) -> Bool {
@@ -71,6 +78,7 @@ pub spec fn is_posted(postings: Map<Text, Postings>, word: Str, row: Int, positi
 spec fn indexes(
   postings: Map<Text, Postings>,
   documents: [Document],
+  rule: Rule,
   end_row: Int,
   end_position: Int,
 ) -> Bool {
@@ -80,9 +88,15 @@ spec fn indexes(
         is_posted(postings, word, row, position)
           == (is_earlier(row, position, end_row, end_position)
             and 0 <= row < documents.size
-            and documents[row].has_word_at(word, position))
+            and documents[row].has_word_at(word, position, rule))
       }
     }
+  }
+}
+
+spec fn counts_words(counts: [Size], documents: [Document], rule: Rule) -> Bool {
+  counts.size == documents.size and every row, document in documents {
+    counts[row] == words.words_in(document.content.text, rule).size
   }
 }
 
@@ -100,29 +114,43 @@ pub fn Segment.new(take documents: List<Document>) -> Segment {
   require is_ascending(documents)
   claim identical(result.documents, old documents)
 
-  var postings = Map<Text, Postings>(), rows_by_verdict = [BitSet(), BitSet(), BitSet(), BitSet()]
+  var rows_by_verdict = [BitSet(), BitSet(), BitSet(), BitSet()]
+  for row, document in documents { rows_by_verdict[Int(document.content.verdict)].add(row) }
+
+  (postings, word_counts) = index_words(documents, :current)
+  Segment { documents, postings, word_counts, rows_by_verdict }
+}
+
+// Returns each word's postings, and how many words each document has.
+fn index_words(documents: [Document], rule: Rule) -> (Map<Text, Postings>, List<Size>) {
+  claim indexes(result.0, documents, rule, documents.size, 0)
+  claim counts_words(result.1, documents, rule)
+
+  var postings = Map<Text, Postings>(), counts = List<Size>()
   for row, document in documents {
     // Rows are indexed in order, which keeps each word's postings in order.
     invariant every _, entry in postings { entry.ends_before(row, 0) }
 
     // The rows before this one are indexed in full.
-    invariant indexes(postings, documents, row, 0)
+    invariant indexes(postings, documents, rule, row, 0)
+    invariant counts_words(counts, documents[..row], rule)
 
-    rows_by_verdict[Int(document.content.verdict)].add(row)
-    lowered = document.content.text.lower_ascii()
-    spec all = words.words_in(document.content.text, :legacy)
+    folded = words.fold(document.content.text, rule)
+    spec all = words.words_in(document.content.text, rule)
     var position = 0
-    for word in words.Runs(lowered, :legacy) {
+    for word in words.Runs(folded, rule) {
       invariant position >= 0 and every _, entry in postings { entry.ends_before(row, position) }
       invariant position <= all.size and _rest.remaining() == all[position..]
-      invariant indexes(postings, documents, row, position)
+      invariant indexes(postings, documents, rule, row, position)
 
       postings.get_or_insert(word, Postings {}).push(row, Position(position))
       position += 1
     }
+
+    counts.push(position)
   }
 
-  Segment { documents, postings, rows_by_verdict }
+  (postings, counts)
 }
 
 fn is_ascending(documents: [Document]) -> Bool {
@@ -180,21 +208,32 @@ pub fn Postings.positions_in(self, row: Size) -> [Position] {
   @positions[start..@rows.partition_point(other => other <= row)]
 }
 
-// Returns the contents of the segment's file.
-pub fn Segment.encode(self) -> Text {
-  var file: Text = header
-  for document in @documents {
+// Returns the contents of the segment's file, in format 2.
+pub fn Segment.encode(self) -> Text { encode_file(:current, @documents, @postings) }
+
+// Returns what its file would be in format 1. The two rules agree on ASCII, so that's indexed once.
+fn Segment.encode_legacy(self) -> Text {
+  if @documents.all(document => document.content.text.is_ascii()) {
+    encode_file(:legacy, @documents, @postings)
+  } else {
+    encode_file(:legacy, @documents, index_words(@documents, :legacy).0)
+  }
+}
+
+fn encode_file(rule: Rule, documents: [Document], postings: Map<Text, Postings>) -> Text {
+  var file = "{header(rule)}\n"
+  for document in documents {
     file.add("D {document.number} {document.content.fields()}\n")
   }
 
-  for word in @postings.keys().sorted() {
+  for word in postings.keys().sorted() {
     file.add("T {word}")
-    entry = @postings[word]
+    entry = postings[word]
     for at, row in entry.rows {
       if at > 0 and entry.rows[at - 1] == row {
         file.add(",{entry.positions[at]}")
       } else {
-        file.add(" {@documents[row].number}:{entry.positions[at]}")
+        file.add(" {documents[row].number}:{entry.positions[at]}")
       }
     }
 
@@ -206,13 +245,16 @@ pub fn Segment.encode(self) -> Text {
   file
 }
 
-// Reads a segment's file, or returns none if it isn't well formed. The `D` lines decide every other
-// byte, so this indexes them afresh and compares. That checks the CRC, and also that the word lists
-// agree with the texts.
+// Reads a segment's file, or returns none if it isn't well formed. The format and the `D` lines
+// decide every other byte, so this indexes them afresh and compares. That checks the version and
+// the CRC, and also that the word lists agree with the texts.
 pub fn Segment.decode(file: [u8]) -> Segment? {
-  claim if result is some(segment) { segment.encode().bytes == file }
+  claim if result is some(segment) {
+    segment.encode().bytes == file or segment.encode_legacy().bytes == file
+  }
 
-  var rest = try (try file.utf8()).strip_prefix(header), documents = List<Document>()
+  (first_line, some(body)) = (try file.utf8()).cut('\n') else return none
+  var rest = body, documents = List<Document>()
   while rest.strip_prefix("D ") is some(fields) {
     (line, some(after)) = fields.cut('\n') else return none
     documents.push(try parse_document(line))
@@ -221,7 +263,8 @@ pub fn Segment.decode(file: [u8]) -> Segment? {
 
   if not is_ascending(documents) { return none }
   segment = Segment(documents)
-  if segment.encode().bytes == file { segment } else { none }
+  expected = if first_line == header(:legacy) { segment.encode_legacy() } else { segment.encode() }
+  if expected.bytes == file { segment } else { none }
 }
 
 // Reads `DOC ID VERDICT TEXT`.

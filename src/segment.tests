@@ -1,10 +1,12 @@
 import ./samples { segment_of }
 
-const sample_body = "segment 1\nD 9 a true Tax, é tax!\nD 10 b mixed ...\nD 11 c false 5G  tax \n"
-  + "T 5g 11:0\nT tax 9:0,2 11:1\nT é 9:1\n"
+const sample_claims = "D 9 a true Tax, é tax!\nD 10 b mixed ...\nD 11 c false 5G  tax \n"
+const sample_body = "segment 2\n" + sample_claims + "T 5g 11:0\nT e 9:1\nT tax 9:0,2 11:1\n"
+const legacy_body = "segment 1\n" + sample_claims + "T 5g 11:0\nT tax 9:0,2 11:1\nT é 9:1\n"
 
-// The CRC comes from zlib.
-const sample_file = sample_body + "E 6f2aa7a7\n"
+// The CRCs come from zlib.
+const sample_file = sample_body + "E 485f2103\n"
+const legacy_file = legacy_body + "E 6f2aa7a7\n"
 
 fn sample() -> Segment {
   segment_of(9, ["a true Tax, é tax!", "b mixed ...", "c false 5G  tax "])
@@ -15,6 +17,23 @@ fn with_checksum(body: Str) -> Text { "{body}E {crc.crc32(0, body).hex(8)}\n" }
 test "a segment's file has the spec's form, and reads back" {
   expect sample().encode() == sample_file
   expect Segment.decode(sample_file)?.documents == sample().documents
+}
+
+test "a file in format 1 gives the same segment, which is written in format 2" {
+  expect Segment.decode(legacy_file)?.documents == sample().documents
+  expect Segment.decode(legacy_file)?.encode() == sample_file
+}
+
+test "plain ASCII has the same lines in both formats, and there's no other format" {
+  lines = each("", "D 1 a true Tax\nT tax 1:0\n")
+  version = each("1", "2", "0", "3", "01", "12", "2 ", "")
+  decoded = Segment.decode(with_checksum("segment {version}\n{lines}"))
+  expect (decoded is not none) == (version is "1" | "2")
+}
+
+test "one format's word lists are refused in the other" {
+  expect Segment.decode(with_checksum(legacy_body.replace("segment 1", "segment 2"))) is none
+  expect Segment.decode(with_checksum(sample_body.replace("segment 2", "segment 1"))) is none
 }
 
 type Gap = Int where 1 <= it <= 1 << 40
@@ -33,6 +52,7 @@ test "a segment of any claims reads back" (drafts: List<(Gap, Verdict, Text)>) {
   }
 
   expect Segment.decode(Segment(documents).encode())?.documents == documents
+  expect Segment.decode(Segment(documents).encode_legacy())?.documents == documents
 }
 
 test "characters that other formats take for line ends or marks are kept" {
@@ -49,8 +69,9 @@ test "a word's positions are found by row" {
 }
 
 test "every change of one byte is refused" {
-  for at, original in sample_file.bytes {
-    var file = copy sample_file.bytes
+  sound = each(sample_file, legacy_file)
+  for at, original in sound.bytes {
+    var file = copy sound.bytes
     for byte in 0..256 {
       file[at] = u8(byte)
       expect (Segment.decode(file) is none) == (byte != original)
@@ -59,13 +80,13 @@ test "every change of one byte is refused" {
 }
 
 test "a file that's cut short or has more at its end is refused" {
-  for size in 0..sample_file.size { expect Segment.decode(sample_file.bytes[..size]) is none }
-  expect Segment.decode(sample_file + "\n") is none
+  sound = each(sample_file, legacy_file)
+  for size in 0..sound.size { expect Segment.decode(sound.bytes[..size]) is none }
+  expect Segment.decode(sound + "\n") is none
 }
 
 test "a right CRC doesn't excuse a wrong form" {
   (right, wrong) = each(
-    ("segment 1", "segment 2"),
     ("D 10", "D 010"),
     ("D 10", "D 9"),
     ("D 10", "D 12"),
@@ -76,6 +97,7 @@ test "a right CRC doesn't excuse a wrong form" {
     ("11:1", "10:1"),
     ("T 5g 11:0\n", ""),
   )
-  expect Segment.decode(with_checksum(sample_body)) is not none
-  expect Segment.decode(with_checksum(sample_body.replace(right, wrong))) is none
+  body = each(sample_body, legacy_body)
+  expect Segment.decode(with_checksum(body)) is not none
+  expect Segment.decode(with_checksum(body.replace(right, wrong))) is none
 }

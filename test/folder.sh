@@ -20,7 +20,7 @@ expect 2 '' '' 'usage: FOLDER' db extra
 [ ! -e db ]
 
 expect 0 'add a true Moon\ncommit\n' 'pending\ncommitted 1' '' db
-printf 'segment 1\nD 1 a true Moon\nT moon 1:0\nE e991772d\n' | cmp - db/seg-1
+printf 'segment 2\nD 1 a true Moon\nT moon 1:0\nE 4c991c41\n' | cmp - db/seg-1
 printf '38592b92 C 1 1 1 -\n' | cmp - db/journal
 
 ln -s db link
