@@ -208,6 +208,27 @@ test "the given examples of word lists in the wrong format" with scenarios {
   })
 }
 
+test "the given example of curly quotes and lone dashes" with scenarios {
+  with_machine(() => expect_session([
+    ("add a true Tax cuts raise revenue", "pending"),
+    ("add b false Cuts — or tax?", "pending"),
+    ("commit", "committed 1"),
+    ("search “tax cuts”", "hits 1 a"),
+    ("search revenue“cuts tax”", "hits 0"),
+    ("search “cuts OR tax”", "hits 1 b"),
+    (`search "tax “cuts” raise"`, "hits 1 a"),
+    (`search “tax "cuts raise”`, "hits 1 a"),
+    ("search „tax cuts“", "hits 2 a b"),
+    ("search tax — cuts - *", "hits 2 a b"),
+    ("search tax NEAR/0 … cuts", "hits 1 a"),
+    ("search cuts\u{a0}OR\u{a0}tax", "hits 1 b"),
+    ("search tax AND —", "error query"),
+    ("search —", "error query"),
+    ("search tax “…”", "error query"),
+    (`search "tax cuts”`, "error query"),
+  ]))
+}
+
 test "there has to be exactly one argument" with scenarios {
   with_machine(() => {
     for arguments in ["", "a b"] {

@@ -6,6 +6,8 @@ import ./words
 const max_nesting = 100
 const max_gap = 1000
 const run_ends = ascii_set(" ()\"")
+const curly_open = "“"
+const curly_close = "”"
 
 pub type Phrase = List<Text> where it.size > 0
 
@@ -40,6 +42,9 @@ pub fn parse(text: Str) -> Query {
 
 fn scan(text: Str) -> Deque<Token> {
   var tokens = Deque<Token>(), rest = text
+
+  // A “ in this many bytes at the end has no ” after it, so it's mere punctuation.
+  unclosed_size = (text.cut_last_text(curly_close).1 else text).size
   while not rest.is_empty() {
     match rest[0] {
       ' ' => rest = rest[1..]
@@ -49,12 +54,17 @@ fn scan(text: Str) -> Deque<Token> {
       }
       '"' => {
         (quoted, some(after)) = rest[1..].cut('"') else fail BadQuery {}
-        tokens.push_back(phrase_token(quoted))
+        tokens.push_back(phrase_token(quoted) else fail BadQuery {})
         rest = after
       }
+      _ if opens_curly_phrase(rest, unclosed_size) => {
+        (quoted, after) = rest[curly_open.size..].cut_text(curly_close)
+        tokens.push_back(phrase_token(quoted) else fail BadQuery {})
+        rest = after else panic("a closing quote follows")
+      }
       else => {
-        end = rest.find_in(run_ends) else rest.size
-        tokens.push_back(run_token(rest[..end]))
+        end = run_size(rest, unclosed_size)
+        if run_token(rest[..end]) is some(token) { tokens.push_back(token) }
         rest = rest[end..]
       }
     }
@@ -63,7 +73,20 @@ fn scan(text: Str) -> Deque<Token> {
   tokens
 }
 
-fn run_token(run: Str) -> Token {
+fn opens_curly_phrase(rest: [u8], unclosed_size: Size) -> Bool {
+  rest.size > unclosed_size and rest.starts_with(curly_open)
+}
+
+fn run_size(rest: [u8], unclosed_size: Size) -> Size {
+  for at, byte in rest {
+    if run_ends.has(byte) or opens_curly_phrase(rest[at..], unclosed_size) { return at }
+  }
+
+  rest.size
+}
+
+// Returns none for a run without words, which is skipped.
+fn run_token(run: Str) -> Token? {
   if run == "AND" { return :and_operator }
   if run == "OR" { return :or_operator }
   if run == "NOT" { return :not_operator }
@@ -82,7 +105,7 @@ fn proximity_token(digits: Str, is_ordered: Bool) -> Token {
   :proximity(Proximity { max_gap: gap, is_ordered })
 }
 
-fn phrase_token(text: Str) -> Token { :phrase(Phrase.of(words.split(text)) else fail BadQuery {}) }
+fn phrase_token(text: Str) -> Token? { :phrase(try Phrase.of(words.split(text))) }
 
 // Each method reads one rule of the grammar. `nesting` counts the parentheses that are open, which
 // are the only cause of recursion: chains of AND, OR and NOT are read by loops.

@@ -27,8 +27,35 @@ test "proximity joins two phrases, and binds tighter than NOT" {
     == :negation(:near(["a"], Proximity { max_gap: 1000, is_ordered: false }, ["b"]))
 }
 
+test "a “ with a ” after it ends a run, and opens a phrase up to the first ”" {
+  expect parse(each("“a b”", "“a “b”", `“a" b”`, "“(a) b””", `"a “b" ”`)) == parse(`"a b"`)
+  expect parse("a“b”c”") == parse("a b c")
+  expect parse("NOT“a”OR“b”NEAR/1“c”") == parse("NOT a OR b NEAR/1 c")
+  expect parse(`“a "b” c"`) fails BadQuery {}
+  expect parse(each("“”", "a “ - ”")) fails BadQuery {}
+}
+
+test "any other curly quote is punctuation" {
+  expect parse(each("a“b", "a”b", "”a“b", "a-b“")) == parse(`"a b"`)
+  expect parse(each("“a b", "a b”", "”a b“", "“a” “b", "‘a b’")) == parse("a b")
+  expect parse("a OR“ b") == parse("a or b")
+}
+
+test "a run without words is skipped, and what's left has to fit the grammar" {
+  expect parse(each("a -", "— a *", "(… a \u{ad})", "NOT - NOT a")) == word("a")
+  expect parse("a - NEAR/1 - b") == parse("a NEAR/1 b")
+  expect parse(each("-", "a (-)", "a OR -", "NOT -", "a NEAR/1 -")) fails BadQuery {}
+}
+
+test "operators and verdict tests aren't folded, and only U+0020 ends them" {
+  expect parse("a O\u{ad}R b") == parse("a or b")
+  expect parse("a\u{a0}OR\u{a0}b") == parse("a-or-b")
+  expect parse("vérdict:true") == parse("verdict-true")
+  expect parse(each("verdict:true\u{200b}", "verdict:true”", "a NEAR/1\u{ad} b")) fails BadQuery {}
+}
+
 test "a bad token is an error" {
-  expect parse(each(`""`, `a "b`, "a -", "verdict:", "verdict:TRUE")) fails BadQuery {}
+  expect parse(each(`""`, `a "b`, `a "-"`, "verdict:", "verdict:TRUE")) fails BadQuery {}
   expect parse(
     "a {each("NEAR", "BEFORE")}/{each("", "01", "1001", "-1", "1x")} b"
   ) fails BadQuery {}
