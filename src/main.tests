@@ -170,7 +170,7 @@ test "the given example of a folder in format 1" with scenarios {
     expect_session([
       ("search biden BEFORE/3 today", "hits 1 b"),
       ("search biden BEFORE/2 today", "hits 0"),
-      ("search vaccines", "hits 0"),
+      ("search vaccin*", "hits 0"),
       ("search election", "hits 1 c"),
       ("add d false ELECTIONS—rigged", "pending"),
       ("commit", "committed 3"),
@@ -185,11 +185,11 @@ test "the given example of a folder in format 1" with scenarios {
     }
 
     expect_session([
-      ("search election OR elections OR biden", "hits 3 b c d"),
+      ("search elect* OR biden", "hits 3 b c d"),
       ("merge begin m 2 3 4", "merging m 2 3 4"),
       ("merge end m", "merged 5 claims 3 purged 0"),
-      ("search election OR elections OR biden", "hits 3 b c d"),
-      ("search vaccines", "hits 0"),
+      ("search elect* OR biden", "hits 3 b c d"),
+      ("search vaccin*", "hits 0"),
       ("show b", "claim b mixed Biden’s plan—announced today"),
     ])
   })
@@ -226,6 +226,34 @@ test "the given example of curly quotes and lone dashes" with scenarios {
     ("search —", "error query"),
     ("search tax “…”", "error query"),
     (`search "tax cuts”`, "error query"),
+  ]))
+}
+
+test "the given example of prefixes" with scenarios {
+  with_machine(() => expect_session([
+    ("add a false Vaccines cause autism", "pending"),
+    ("add b true Vaccination caused vaccine stocks to rise", "pending"),
+    ("add c mixed The vaccin label", "pending"),
+    ("add d false Antivaccine vacuum news", "pending"),
+    ("commit", "committed 1"),
+    ("search vaccin", "hits 1 c"),
+    ("search VÁCCIN*", "hits 3 a b c"),
+    ("search v*", "hits 4 a b c d"),
+    (`search "vaccin* caus* autism"`, "hits 1 a"),
+    ("search vaccin* NEAR/0 vaccin*", "hits 0"),
+    ("search vaccin* NEAR/1 vaccine", "hits 1 b"),
+    ("search caus* BEFORE/0 vacc*", "hits 1 b"),
+    ("search vac*ne", "hits 0"),
+    ("search *vaccine", "hits 1 b"),
+    ("search vaccin.*", "hits 1 c"),
+    ("search NOT vaccin*", "hits 1 d"),
+    ("search verdict:f*", "error query"),
+    ("merge begin m 1", "merging m 1"),
+    ("retract a", "pending"),
+    ("commit", "committed 2"),
+    ("merge end m", "merged 2 claims 4 purged 0"),
+    ("search vaccin*", "hits 2 b c"),
+    ("search aut*", "hits 0"),
   ]))
 }
 

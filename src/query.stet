@@ -9,7 +9,10 @@ const run_ends = ascii_set(" ()\"")
 const curly_open = "“"
 const curly_close = "”"
 
-pub type Phrase = List<Text> where it.size > 0
+// A prefix matches any one word that begins with it, itself included.
+pub data Term { word: Text, is_prefix: Bool = false }
+
+pub type Phrase = List<Term> where it.size > 0
 
 pub data Proximity { max_gap: Int, is_ordered: Bool }
 
@@ -105,7 +108,15 @@ fn proximity_token(digits: Str, is_ordered: Bool) -> Token {
   :proximity(Proximity { max_gap: gap, is_ordered })
 }
 
-fn phrase_token(text: Str) -> Token? { :phrase(try Phrase.of(words.split(text))) }
+fn phrase_token(text: Str) -> Token? {
+  folded = words.fold(text)
+  var runs = words.Runs(folded), terms = List<Term>()
+  while runs.next() is some(word) {
+    terms.push(Term { word, is_prefix: runs.rest.starts_with("*") })
+  }
+
+  :phrase(try Phrase.of(terms))
+}
 
 // Each method reads one rule of the grammar. `nesting` counts the parentheses that are open, which
 // are the only cause of recursion: chains of AND, OR and NOT are read by loops.

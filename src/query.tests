@@ -1,4 +1,6 @@
-fn word(text: Str) -> Query { :phrase([text]) }
+fn whole(texts: [Str]) -> Phrase { texts.map(text => Term { word: text }) }
+
+fn word(text: Str) -> Query { :phrase(whole([text])) }
 
 fn nested(levels: Size) -> Text { "{"(".repeat(levels)}a{")".repeat(levels)}" }
 
@@ -9,22 +11,22 @@ test "NOT binds tighter than AND, and AND tighter than OR" {
 
 test "a run or a quotation is a phrase, split into words" {
   expect parse(each("covid-19", `"COVID 19"`, `"(covid) 19"`, "covid\t19"))
-    == :phrase(["covid", "19"])
+    == :phrase(whole(["covid", "19"]))
   expect parse(`a"b"c`) == :all_of([word("a"), word("b"), word("c")])
 }
 
 test "operators are only known by their exact spelling, outside quotes" {
   expect parse(each("and", `"AND"`, "AND,")) == word("and")
-  expect parse("near/1") == :phrase(["near", "1"])
-  expect parse("Verdict:true") == :phrase(["verdict", "true"])
+  expect parse("near/1") == :phrase(whole(["near", "1"]))
+  expect parse("Verdict:true") == :phrase(whole(["verdict", "true"]))
   expect parse("verdict:true") == :verdict(:is_true)
 }
 
 test "proximity joins two phrases, and binds tighter than NOT" {
   expect parse(`"a b" BEFORE/0 c`)
-    == :near(["a", "b"], Proximity { max_gap: 0, is_ordered: true }, ["c"])
+    == :near(whole(["a", "b"]), Proximity { max_gap: 0, is_ordered: true }, whole(["c"]))
   expect parse("NOT a NEAR/1000 b")
-    == :negation(:near(["a"], Proximity { max_gap: 1000, is_ordered: false }, ["b"]))
+    == :negation(:near(whole(["a"]), Proximity { max_gap: 1000, is_ordered: false }, whole(["b"])))
 }
 
 test "a “ with a ” after it ends a run, and opens a phrase up to the first ”" {
@@ -52,6 +54,20 @@ test "operators and verdict tests aren't folded, and only U+0020 ends them" {
   expect parse("a\u{a0}OR\u{a0}b") == parse("a-or-b")
   expect parse("vérdict:true") == parse("verdict-true")
   expect parse(each("verdict:true\u{200b}", "verdict:true”", "a NEAR/1\u{ad} b")) fails BadQuery {}
+}
+
+test "a * directly after a folded word makes it a prefix" {
+  prefix = Term { word: "e", is_prefix: true }
+  expect parse(each("e*", "É*", "e\u{301}*", "e\u{200b}*", "*e**", `"e*"`, "“e*”", "(e*)"))
+    == :phrase([prefix])
+  expect parse(each("e*x", `"e* x"`)) == :phrase([prefix, Term { word: "x" }])
+  expect parse("❤\u{fe0f}*") == :phrase([Term { word: "❤", is_prefix: true }])
+  expect parse("OR*") == :phrase([Term { word: "or", is_prefix: true }])
+}
+
+test "any other * only separates" {
+  expect parse(each("*e", "e.*", "e *", `"e *"`, `"e"*`, "“e”*", "e\u{ff0a}")) == word("e")
+  expect parse(each("*", `"*"`, "verdict:true*", "a NEAR/1* b")) fails BadQuery {}
 }
 
 test "a bad token is an error" {

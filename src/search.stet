@@ -1,7 +1,7 @@
 // Runs a query on one segment. It knows nothing of the dead set, which its caller applies.
 import bitset { BitSet }
 import ./positions { Occurrences }
-import ./query { Phrase, Proximity, Query }
+import ./query { Phrase, Proximity, Query, Term }
 import ./segment { Document, Postings, Segment }
 
 // What a query means (R14, R15). This reads only the claim's own text and verdict.
@@ -17,7 +17,15 @@ pub spec fn matches(document: Document, query: Query) -> Bool {
 }
 
 spec fn occurs_at(document: Document, phrase: Phrase, start: Int) -> Bool {
-  every offset, word in phrase { document.has_word_at(word, start + offset, :current) }
+  every offset, term in phrase { has_term_at(document, term, start + offset) }
+}
+
+spec fn has_term_at(document: Document, term: Term, position: Int) -> Bool {
+  if term.is_prefix {
+    document.has_prefix_at(term.word, position)
+  } else {
+    document.has_word_at(term.word, position, :current)
+  }
 }
 
 spec fn has_phrase(document: Document, phrase: Phrase) -> Bool {
@@ -94,7 +102,8 @@ fn select_phrase(segment: Segment, phrase: Phrase, among: BitSet) -> BitSet {
     result.has(row) == (among.has(row) and has_phrase(document, phrase))
   }
 
-  found = look_up(segment, phrase) else return BitSet()
+  prefixes = expand_prefixes(segment, phrase)
+  found = look_up(segment, phrase, prefixes) else return BitSet()
   if phrase.size == 1 { return rows_where(found.rarest(), among, _ => true) }
   rows_where(found.rarest(), among, row => found.is_in(row))
 }
@@ -111,8 +120,10 @@ fn select_near(
     result.has(row) == (among.has(row) and has_near(document, left, proximity, right))
   }
 
-  first = look_up(segment, left) else return BitSet()
-  second = look_up(segment, right) else return BitSet()
+  left_prefixes = expand_prefixes(segment, left)
+  first = look_up(segment, left, left_prefixes) else return BitSet()
+  right_prefixes = expand_prefixes(segment, right)
+  second = look_up(segment, right, right_prefixes) else return BitSet()
   rarer = if first.rarest().size <= second.rarest().size { first.rarest() } else { second.rarest() }
   rows_where(rarer, among, row => first.is_near(second, proximity, row))
 }
@@ -135,12 +146,42 @@ fn rows_where(candidates: [Size], among: BitSet, passes: fn(Size) -> Bool) -> Bi
 // The postings of each word of a phrase.
 type PhrasePostings { segment: read Segment, phrase: ProofOnly<Phrase>, words: List<read Postings> }
   where words.size > 0
-  claim @words.size == @phrase.size and every at, word in @phrase {
-    @segment.postings.get(word) is some(entry) and identical(entry, @words[at])
+  claim @words.size == @phrase.size
+    and every at, term in @phrase { are_postings_of(@words[at], @segment, term) }
+
+spec fn are_postings_of(postings: Postings, segment: Segment, term: Term) -> Bool {
+  every row: Int {
+    every position: Int {
+      postings.has(row, position)
+        == (segment.documents.get(row) is some(document) and has_term_at(document, term, position))
+    }
+  }
+}
+
+// Returns the postings of each of the phrase's prefixes. One that's repeated is only held once.
+fn expand_prefixes(segment: Segment, phrase: Phrase) -> Map<Text, Postings> {
+  claim are_expanded(result, segment, phrase)
+
+  var prefixes = Map<Text, Postings>()
+  for term in phrase {
+    if term.is_prefix and not prefixes.has(term.word) {
+      prefixes[term.word] = segment.prefix_postings(term.word)
+    }
   }
 
-// Returns none if the segment lacks one of the words.
-fn look_up(segment: Segment, phrase: Phrase) -> PhrasePostings? {
+  prefixes
+}
+
+spec fn are_expanded(prefixes: Map<Text, Postings>, segment: Segment, terms: [Term]) -> Bool {
+  every term in terms {
+    not term.is_prefix
+      or (prefixes.get(term.word) is some(entry) and are_postings_of(entry, segment, term))
+  }
+}
+
+// Returns none if the segment lacks one of the whole words.
+fn look_up(segment: Segment, phrase: Phrase, prefixes: Map<Text, Postings>) -> PhrasePostings? {
+  proved require are_expanded(prefixes, segment, phrase)
   claim if result is some(found) {
     identical(found.segment, segment) and found.phrase == phrase
   } else {
@@ -148,7 +189,14 @@ fn look_up(segment: Segment, phrase: Phrase) -> PhrasePostings? {
   }
 
   var words = List<read Postings>()
-  for word in phrase { words.push(try segment.postings.get(word)) }
+  for term in phrase {
+    if term.is_prefix {
+      words.push(prefixes[term.word])
+    } else {
+      words.push(try segment.postings.get(term.word))
+    }
+  }
+
   PhrasePostings { segment, phrase: proof_only(phrase), words }
 }
 
@@ -167,7 +215,6 @@ fn PhrasePostings.rarest(self) -> [Size] {
   prove if @phrase.size == 1 {
     every at, row in @words[0].rows {
       @words[0].has(row, @words[0].positions[at])
-        and segment.is_posted(@segment.postings, @phrase[0], row, @words[0].positions[at])
         and row < @segment.documents.size
         and occurs_at(@segment.documents[row], @phrase, @words[0].positions[at])
     }

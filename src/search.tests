@@ -33,3 +33,15 @@ test "proximity" {
   expect found(`"tax cuts" BEFORE/1 tax`) == "" and found(`"tax cuts" BEFORE/2 tax`) == "a"
   expect found(`"tax cuts" NEAR/9 cuts`) == ""
 }
+
+test "a prefix matches any one word that begins with it" {
+  expect found("tax*") == "ab" and found("taxe*") == "" and found("ax*") == ""
+  expect found("c*") == "abc" and found("NOT r*") == "bcd" and found("0* OR z*") == ""
+  expect found(`"t* r*"`) == "a" and found(`"t* s*"`) == "b" and found(`"t* s* c* t*"`) == "b"
+  expect found(`"t* s* c* t"`) == ""
+}
+
+test "one word can't stand on both sides of a proximity operator" {
+  expect found("s* NEAR/9 state") == "" and found("s* NEAR/9 st*") == ""
+  expect found("r* NEAR/1 r*") == "" and found("r* BEFORE/2 r*") == "a"
+}

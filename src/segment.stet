@@ -18,8 +18,14 @@ pub spec fn Document.has_word_at(self, word: Str, position: Int, rule: Rule) -> 
   words.words_in(@content.text, rule).get(position) == some(word.bytes)
 }
 
-// Every occurrence of one word, by row and then by position. A row is an index into a segment's
-// documents, and is repeated for each of its positions.
+pub spec fn Document.has_prefix_at(self, prefix: Str, position: Int) -> Bool {
+  any word: Text {
+    word.starts_with(prefix) and @has_word_at(word, position, :current)
+  }
+}
+
+// Every occurrence of one word or prefix, by row and then by position. A row is an index into a
+// segment's documents, and is repeated for each of its positions.
 pub type Postings {
   pub readonly rows: List<Size> = [],
   pub readonly positions: List<Position> = [],
@@ -58,6 +64,7 @@ fn Postings.push(edit self, row: Size, position: Position) {
 pub type Segment {
   pub readonly documents: List<Document>,
   pub readonly postings: Map<Text, Postings>,
+  vocabulary: List<Text>,                // the postings' words, in byte order
   pub readonly word_counts: List<Size>,  // by row
   rows_by_verdict: [BitSet; 4],
 }
@@ -67,6 +74,7 @@ pub type Segment {
   // The postings have every word of every document, and nothing else. They follow R11, whichever
   // format the segment was read from.
   claim indexes(@postings, @documents, :current, @documents.size, 0)
+  claim @vocabulary == @postings.keys().sorted()
   claim counts_words(@word_counts, @documents, :current)
   claim indexes_verdicts(@rows_by_verdict, @documents)
 
@@ -118,7 +126,8 @@ pub fn Segment.new(take documents: List<Document>) -> Segment {
   for row, document in documents { rows_by_verdict[Int(document.content.verdict)].add(row) }
 
   (postings, word_counts) = index_words(documents, :current)
-  Segment { documents, postings, word_counts, rows_by_verdict }
+  vocabulary = postings.keys().sorted()
+  Segment { documents, postings, vocabulary, word_counts, rows_by_verdict }
 }
 
 // Returns each word's postings, and how many words each document has.
@@ -208,25 +217,61 @@ pub fn Postings.positions_in(self, row: Size) -> [Position] {
   @positions[start..@rows.partition_point(other => other <= row)]
 }
 
+// Joins the postings of all the words that begin with the prefix.
+pub fn Segment.prefix_postings(self, prefix: Str) -> Postings {
+  claim every row: Int {
+    every position: Int {
+      result.has(row, position)
+        == (@documents.get(row) is some(document) and document.has_prefix_at(prefix, position))
+    }
+  }
+
+  var places = List<(Size, Position)>()
+  for word in starting_with(@vocabulary, prefix) {
+    entry = @postings[word]
+    for at, row in entry.rows { places.push((row, entry.positions[at])) }
+  }
+
+  places.sort()
+  places.dedup()
+  Postings { rows: places.map(place => place.0), positions: places.map(place => place.1) }
+}
+
+fn starting_with(sorted: [Text], prefix: Str) -> [Text] {
+  proved require sorted.is_sorted()
+  claim every word: Text {
+    result.has(word) == (sorted.has(word) and word.starts_with(prefix))
+  }
+
+  rest = sorted[sorted.partition_point(word => word < prefix)..]
+  rest[..rest.partition_point(word => word.starts_with(prefix))]
+}
+
 // Returns the contents of the segment's file, in format 2.
-pub fn Segment.encode(self) -> Text { encode_file(:current, @documents, @postings) }
+pub fn Segment.encode(self) -> Text { encode_file(:current, @documents, @postings, @vocabulary) }
 
 // Returns what its file would be in format 1. The two rules agree on ASCII, so that's indexed once.
 fn Segment.encode_legacy(self) -> Text {
   if @documents.all(document => document.content.text.is_ascii()) {
-    encode_file(:legacy, @documents, @postings)
-  } else {
-    encode_file(:legacy, @documents, index_words(@documents, :legacy).0)
+    return encode_file(:legacy, @documents, @postings, @vocabulary)
   }
+
+  (postings, _) = index_words(@documents, :legacy)
+  encode_file(:legacy, @documents, postings, postings.keys().sorted())
 }
 
-fn encode_file(rule: Rule, documents: [Document], postings: Map<Text, Postings>) -> Text {
+fn encode_file(
+  rule: Rule,
+  documents: [Document],
+  postings: Map<Text, Postings>,
+  vocabulary: [Text],
+) -> Text {
   var file = "{header(rule)}\n"
   for document in documents {
     file.add("D {document.number} {document.content.fields()}\n")
   }
 
-  for word in postings.keys().sorted() {
+  for word in vocabulary {
     file.add("T {word}")
     entry = postings[word]
     for at, row in entry.rows {
