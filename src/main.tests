@@ -3,7 +3,7 @@ import random
 import server/scenarios {
   CommandResult, becomes_true, run_command, read_file, start_command, write_file,
 }
-import ./model { Model }
+import ./model { Model, in_format_1 }
 import ./random_steps { draw_step }
 
 fn with_machine(scene: fn()) { scenarios.run(main, autostart: false, scene) }
@@ -335,6 +335,12 @@ test "P5: replies agree with the model, through several runs on one folder" (see
 
       expect run_command("db", input: input) == CommandResult { stdout: output }
       model.reopen()
+
+      // The next run finds both formats.
+      for number in model.live_segments() {
+        file = read_file("db/seg-{number}") else panic("it's live")
+        if rng.below(2) == 0 { write_file("db/seg-{number}", in_format_1(file)) }
+      }
     }
   )
 }

@@ -1,5 +1,7 @@
 // A slow model of the driver that scans a list of claims (P5). It's written from the spec, and
-// calls none of the program's code. Its words are single letters, so a phrase is a string of them.
+// calls none of the program's code. A letter stands for a word, so a phrase is a string of them, in
+// which a capital is that word as a prefix.
+import crc
 
 pub type Test =
   | phrase(Text)
@@ -26,9 +28,23 @@ pub type Step =
   | drop_merge(name: Text)
   | checkpoint
 
-fn spell(letters: Str) -> Text { letters.char_list().map(letter => "{letter}").join(", ") }
+// A word as R11 reads it, as a claim has it, and as a query has it.
+table spellings(letter: u8) -> (Str, Str, Str) {
+  'x' or 'X' => ("ma", "MÀ", "mA\u{301}")
+  'y' or 'Y' => ("masse", "Ma\u{ad}ße", "MASSE")
+  'z' or 'Z' => ("❤", "❤\u{fe0f}", "❤\u{200d}")
+  else       => ("q", "Q", "q")
+}
 
-pub fn Entry.fields(self) -> Text { "{@id} {@verdict} ({spell(@letters.upper_ascii())})" }
+fn spell(phrase: Str) -> Text {
+  phrase.bytes
+    .map(letter => "{spellings(letter).2}{if letter is 'A'..='Z' { "*" } else { ", " }}")
+    .join("")
+}
+
+pub fn Entry.fields(self) -> Text {
+  "{@id} {@verdict} (“{@letters.bytes.map(letter => spellings(letter).1).join("*—")}”)"
+}
 
 fn Test.spelling(self) -> Text {
   match self {
@@ -61,11 +77,21 @@ pub fn Step.line(self) -> Text {
   }
 }
 
+fn occurs_at(letters: Str, phrase: Str, start: Int) -> Bool {
+  for offset, wanted in phrase.bytes {
+    letter = letters.get(start + offset) else return false
+    is_prefix = wanted is 'A'..='Z' and spellings(letter).0.starts_with(spellings(wanted).0)
+    if letter != wanted and not is_prefix { return false }
+  }
+
+  true
+}
+
 fn is_before(letters: Str, left: Str, gap: Int, right: Str) -> Bool {
   for start in 0..letters.size {
     for other in 0..letters.size {
       end = start + left.size - 1
-      are_there = letters[start..].starts_with(left) and letters[other..].starts_with(right)
+      are_there = occurs_at(letters, left, start) and occurs_at(letters, right, other)
       if are_there and 0 <= other - end - 1 <= gap { return true }
     }
   }
@@ -75,7 +101,9 @@ fn is_before(letters: Str, left: Str, gap: Int, right: Str) -> Bool {
 
 fn Test.holds(self, entry: Entry) -> Bool {
   match self {
-    :phrase(letters) => entry.letters.contains(letters)
+    :phrase(letters) => any start in 0..entry.letters.size {
+      occurs_at(entry.letters, letters, start)
+    }
     :near(left, gap, right) =>
       is_before(entry.letters, left, gap, right) or is_before(entry.letters, right, gap, left)
     :before(left, gap, right) => is_before(entry.letters, left, gap, right)
@@ -227,4 +255,26 @@ fn Model.end_merge(edit self, name: Str) -> Text {
   }
 
   "merged {@last_segment} claims {kept} purged {purged}"
+}
+
+// Rewrites a segment's file in format 1, from its `D` lines.
+pub fn in_format_1(file: Str) -> Text {
+  var body: Text = "segment 1\n", lists = Map<Text, Text>()
+  for line in file.lines() {
+    ["D", document, _, _, text] = line.split_n(' ', 5) else continue
+    body.add("{line}\n")
+    blanked = Text.from_chars(text.lower_ascii().char_list().map(char => {
+      if char is 'a'..='z' | '0'..='9' or char > '\u{7f}' { char } else { ' ' }
+    }))
+
+    var seen = Set<Text>()
+    for position, word in blanked.words().list() {
+      lists.get_or_insert(word, "")
+        .add(if seen.has(word) { ",{position}" } else { " {document}:{position}" })
+      seen.add(word)
+    }
+  }
+
+  for word in lists.keys().sorted() { body.add("T {word}{lists[word]}\n") }
+  "{body}E {crc.crc32(0, body).hex(8)}\n"
 }

@@ -14,7 +14,7 @@ fn letters(edit rng: Rng, count: Size) -> Text {
 
 fn phrase(edit rng: Rng) -> Text {
   count = [1, 1, 2, 3][rng.below(4)]
-  letters(edit rng, count)
+  List.filled_by(count, _ => pick(edit rng, ["x", "x", "x", "y", "z", "X", "X", "Y", "Z"])).join("")
 }
 
 fn entry(edit rng: Rng) -> Entry {

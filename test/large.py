@@ -7,7 +7,7 @@ import subprocess
 def expect_session(folder, steps):
     """Each step is an operation and its reply."""
     operations = "".join(f"{operation}\n" for operation, _ in steps)
-    run = subprocess.run([os.environ["PROGRAM"], folder], input=operations, capture_output=True, text=True)
+    run = subprocess.run([os.environ["PROGRAM"], folder], input=operations, capture_output=True, encoding="utf-8")
     assert run.returncode == 0, run.stderr
     replies = run.stdout.splitlines()
     assert len(replies) == len(steps)
@@ -36,6 +36,26 @@ expect_session("lines", [
     ("search " + "(" * 65536, "error query"),
 ])
 
+most_words = "a°" * 21845 + "z"
+marks = "\u05b9" * 16384 + "\u05b0" * 16384
+expect_session("unicode", [
+    (f"add c1 true {most_words}", "pending"),
+    (f"add c2 true {'한' * 21845}", "pending"),  # It's three times as long once it's decomposed.
+    (f"add c3 true {marks}", "pending"),
+    ("commit", "committed 1"),
+])
+expect_session("unicode", [
+    (f"words {most_words}", f"words 43691 {' '.join(most_words)}"),
+    (f"words {most_words}z", "error long"),
+    (f"words {marks}", f"words 1 {marks[::-1]}"),
+    (f"search {most_words}", hits([1])),
+    ("search " + "a*°*" * 13107 + "z", hits([1])),
+    ("search " + "한" * 21844 + "하*", hits([2])),
+    (f"search {marks[::-1]}", hits([3])),
+    ("search " + "“" * 21845 + "z", hits([1])),
+    ("search " + "a“z”" * 8192, hits([1])),
+])
+
 CLAIMS, PER_SEGMENT = 200_000, 1_000
 SEGMENTS = CLAIMS // PER_SEGMENT
 steps = []
@@ -56,6 +76,8 @@ expect_session("many", steps)
 inputs = " ".join(str(SEGMENTS + s) for s in numbers)
 expect_session("many", [
     ('search "of the index"', hits(range(1, CLAIMS, 2))),
+    ('search "claim 1* i*"', hits([n for n in range(1, CLAIMS, 2) if str(n)[0] == "1"])),
+    ("search " + "1*" * 32768, hits([])),
     (f"merge begin all {inputs}", f"merging all {inputs}"),
     ("search g7 NEAR/2 index OR g8", hits(range(7, CLAIMS, 1000))),
     ("merge end all", f"merged {2 * SEGMENTS + 1} claims {CLAIMS // 2} purged {CLAIMS // 2}"),
