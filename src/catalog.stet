@@ -462,6 +462,12 @@ pub fn Catalog.apply_commit(edit self, plan: CommitPlan) {
   }
 
   prove every document in plan.segment.documents { not @layout.dead.has(document.number) }
+
+  // Every earlier segment is still there.
+  prove every number, before in was.live {
+    @live.get(number) is some(each) and identical(before.segment, each.segment)
+  }
+
   prove every document: Document {
     @stores(document) == (was.stores(document) or plan.segment.documents.has(document))
   }

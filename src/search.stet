@@ -44,6 +44,17 @@ spec fn has_near(document: Document, left: Phrase, proximity: Proximity, right: 
   }
 }
 
+// Making one of a phrase's words a prefix loses none of its occurrences, and so no claim.
+pub proof fn prefix_loses_nothing(document: Document, phrase: Phrase, wider: Phrase, at: Size) {
+  require at < phrase.size
+  require wider == phrase.with_item_at(at, Term { ..phrase[at], is_prefix: true })
+  claim every start: Int {
+    if occurs_at(document, phrase, start) { occurs_at(document, wider, start) }
+  }
+
+  claim if matches(document, :phrase(phrase)) { matches(document, :phrase(wider)) }
+}
+
 // Returns the rows of the documents that match, in ascending order.
 pub fn matching_rows(segment: Segment, query: Query) -> List<Size> {
   claim every row in result { row < segment.documents.size }
@@ -164,6 +175,10 @@ fn expand_prefixes(segment: Segment, phrase: Phrase) -> Map<Text, Postings> {
 
   var prefixes = Map<Text, Postings>()
   for term in phrase {
+    invariant every word, entry in prefixes {
+      are_postings_of(entry, segment, Term { word, is_prefix: true })
+    }
+
     if term.is_prefix and not prefixes.has(term.word) {
       prefixes[term.word] = segment.prefix_postings(term.word)
     }

@@ -14,9 +14,13 @@ pub type Rule = current | legacy
 type Role = in_run | alone | separator
 
 // The words of a text, as the spec has them.
-pub spec fn words_in(text: Str, rule: Rule) -> [[u8]] { runs_in(folded_form(text, rule), rule) }
+pub spec fn words_in(text: Str, rule: Rule) -> [[u8]] {
+  opaque
+  runs_in(folded_form(text, rule), rule)
+}
 
 pub spec fn folded_form(text: Str, rule: Rule) -> [u8] {
+  opaque
   if rule is :legacy { return text.lower_ascii().bytes }
   decomposed = forms.normalize_spec(:nfd, utf8_chars(text))
   unicode.fold_full_spec(decomposed.filter(code => is_kept(code)))
@@ -24,15 +28,17 @@ pub spec fn folded_form(text: Str, rule: Rule) -> [u8] {
 
 spec fn is_kept(code: Int) -> Bool {
   not (0x300 <= code <= 0x36f or 0xfe00 <= code <= 0xfe0f)
-    and 0 <= code <= 0x10ffff
-    and Char.of(u32(code)) is some(char)
+    and char_of(code) is some(char)
     and unicode.category(char).label != "Cf"
 }
 
 pub spec fn runs_in(bytes: [u8], rule: Rule) -> [[u8]] {
+  opaque
+
   decreases bytes.size
 
-  (char, width) = bytes.decode_char(0) else return []
+  char = char_at(bytes, 0) else return []
+  width = utf8_width(bytes[0])
   size = run_end(bytes, 0, rule)
   if size > 0 { return [bytes[..size]] + runs_in(bytes[size..], rule) }
   if is_symbol(char, rule) { return [bytes[..width]] + runs_in(bytes[width..], rule) }
@@ -44,8 +50,16 @@ spec fn run_end(bytes: [u8], at: Int, rule: Rule) -> Int {
   decreases bytes.size - at
   claim at <= result <= bytes.size
 
-  (char, width) = bytes.decode_char(at) else return at
-  if joins_run(char, rule) { run_end(bytes, at + width, rule) } else { at }
+  char = char_at(bytes, at) else return at
+  if joins_run(char, rule) { run_end(bytes, at + utf8_width(bytes[at]), rule) } else { at }
+}
+
+spec fn char_at(bytes: [u8], at: Int) -> Char? {
+  if 0 <= at < bytes.size and utf8_whole(bytes, at) { char_of(utf8_point(bytes, at)) } else { none }
+}
+
+spec fn char_of(code: Int) -> Char? {
+  if 0 <= code <= 0x10ffff { Char.of(u32(code)) } else { none }
 }
 
 spec fn joins_run(char: Char, rule: Rule) -> Bool {
@@ -63,17 +77,18 @@ spec fn is_symbol(char: Char, rule: Rule) -> Bool {
 pub fn fold(text: Str, rule: Rule = :current) -> Text {
   claim result.bytes == folded_form(text, rule)
 
+  proof ascii_is_only_lowered(text)
   if rule is :legacy or text.is_ascii() { return text.lower_ascii() }
 
-  var kept: Text = ""
-  for char in unicode.nfd(text).chars {
-    if not is_dropped(char) { kept.push_char(char) }
-  }
-
-  unicode.fold_full(kept)
+  proof forms.form_matches_spec(:nfd, text)
+  chars = unicode.nfd(text).char_list()
+  proof dropping_by_code(chars)
+  unicode.fold_full(Text.from_chars(chars.filter(char => not is_dropped(char))))
 }
 
 fn is_dropped(char: Char) -> Bool {
+  claim result == not is_kept(Int(char))
+
   char is '\u{300}'..='\u{36f}' | '\u{fe00}'..='\u{fe0f}' or unicode.category(char) is :format
 }
 
@@ -114,7 +129,9 @@ pub Runs is Iterator {
       (old self).remaining().size == 0 and @remaining().size == 0
     }
 
-    while @rest.bytes.decode_char(0) is some((char, width)) {
+    while decode(@rest, 0) is some((char, width)) {
+      invariant @rule == old @rule and @remaining() == (old self).remaining()
+
       size = match role(char, @rule) {
         :in_run => run_size(@rest, @rule)
         :alone => width
@@ -138,11 +155,21 @@ fn run_size(bytes: [u8], rule: Rule) -> Size {
   claim result == run_end(bytes, 0, rule)
 
   var size = 0
-  while bytes.decode_char(size) is some((char, width)) and role(char, rule) is :in_run {
+  while decode(bytes, size) is some((char, width)) and role(char, rule) is :in_run {
+    invariant 0 <= size <= bytes.size and run_end(bytes, size, rule) == run_end(bytes, 0, rule)
+
     size += width
   }
 
   size
+}
+
+// std's own claims don't say which character it is, so this does.
+fn decode(bytes: [u8], at: Int) -> (Char, Size)? {
+  claim char_at(bytes, at) == if result is some((char, _)) { some(char) } else { none }
+  claim if result is some((_, width)) { width == utf8_width(bytes[at]) }
+
+  bytes.decode_char(at)
 }
 
 pub fn split(text: Str, rule: Rule = :current) -> List<Text> {
@@ -152,4 +179,32 @@ pub fn split(text: Str, rule: Rule = :current) -> List<Text> {
   var words = List<Text>()
   for word in Runs(folded, rule) { words.push(word) }
   words
+}
+
+// Plain ASCII needs none of the tables.
+proof fn ascii_is_only_lowered(text: Str) {
+  claim if text.is_ascii() { folded_form(text, :current) == text.lower_ascii().bytes }
+
+  if not text.is_ascii() { return }
+  forms.form_matches_spec(:nfd, text)
+  ascii_folds_by_byte(text.bytes)
+  prove every code in utf8_chars(text) { 0 <= code < 128 }
+  prove forms.normalize_spec(:nfd, utf8_chars(text)) == utf8_chars(text)
+  prove every code in 0..128 { is_kept(code) }
+  prove utf8_chars(text).filter(code => is_kept(code)) == utf8_chars(text)
+}
+
+proof fn ascii_folds_by_byte(bytes: [u8]) {
+  require every byte in bytes { byte < 128 }
+  claim utf8_chars(bytes) == bytes.map(byte => Int(byte))
+  claim unicode.fold_full_spec(utf8_chars(bytes)) == bytes.map(byte => byte.lower_ascii())
+
+  if bytes.size > 0 { ascii_folds_by_byte(bytes[1..]) }
+}
+
+proof fn dropping_by_code(chars: [Char]) {
+  claim chars.filter(char => not is_dropped(char)).map(char => Int(u32(char)))
+    == chars.map(char => Int(u32(char))).filter(code => is_kept(code))
+
+  if chars.size > 0 { dropping_by_code(chars[..chars.size - 1]) }
 }
