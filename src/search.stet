@@ -170,8 +170,11 @@ spec fn are_postings_of(postings: Postings, segment: Segment, term: Term) -> Boo
 }
 
 // Returns the postings of each of the phrase's prefixes. One that's repeated is only held once.
-fn expand_prefixes(segment: Segment, phrase: Phrase) -> Map<Text, Postings> {
+// Returns none if it has no prefix, since even an empty Map slows a search of many small segments.
+inline fn expand_prefixes(segment: Segment, phrase: Phrase) -> Map<Text, Postings>? {
   claim are_expanded(result, segment, phrase)
+
+  if not phrase.any(term => term.is_prefix) { return none }
 
   var prefixes = Map<Text, Postings>()
   for term in phrase {
@@ -187,15 +190,17 @@ fn expand_prefixes(segment: Segment, phrase: Phrase) -> Map<Text, Postings> {
   prefixes
 }
 
-spec fn are_expanded(prefixes: Map<Text, Postings>, segment: Segment, terms: [Term]) -> Bool {
+spec fn are_expanded(prefixes: Map<Text, Postings>?, segment: Segment, terms: [Term]) -> Bool {
   every term in terms {
     not term.is_prefix
-      or (prefixes.get(term.word) is some(entry) and are_postings_of(entry, segment, term))
+      or (prefixes is some(map)
+        and map.get(term.word) is some(entry)
+        and are_postings_of(entry, segment, term))
   }
 }
 
 // Returns none if the segment lacks one of the whole words.
-fn look_up(segment: Segment, phrase: Phrase, prefixes: Map<Text, Postings>) -> PhrasePostings? {
+fn look_up(segment: Segment, phrase: Phrase, prefixes: Map<Text, Postings>?) -> PhrasePostings? {
   proved require are_expanded(prefixes, segment, phrase)
   claim if result is some(found) {
     identical(found.segment, segment) and found.phrase == phrase
@@ -206,7 +211,8 @@ fn look_up(segment: Segment, phrase: Phrase, prefixes: Map<Text, Postings>) -> P
   var words = List<read Postings>()
   for term in phrase {
     if term.is_prefix {
-      words.push(prefixes[term.word])
+      some(expanded) = prefixes else panic("the prefixes have been expanded")
+      words.push(expanded[term.word])
     } else {
       words.push(try segment.postings.get(term.word))
     }
