@@ -36,6 +36,7 @@ pub spec fn runs_in(bytes: [u8], rule: Rule) -> [[u8]] {
   opaque
 
   decreases bytes.size
+  claim result.size <= bytes.size
 
   char = char_at(bytes, 0) else return []
   width = utf8_width(bytes[0])
