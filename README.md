@@ -22,7 +22,8 @@ that it left open.
 
 The two searches reply `hits 2 c1 c2` and `hits 1 c2`.
 
-The engine is the library in src/index.stet, with a method for each operation:
+The engine is the library in src/index.stet, with a method for each operation but `words`, which is
+`words.split`:
 
     import ./claims { Claim }
     import ./index { Index }
@@ -43,7 +44,21 @@ An Index can't be copied, and a folder has one at a time. After opening a folder
 with its earlier Index but close it.
 
 The index is held in memory. A million claims of 20 words took about 6 s to add, 5 s to open and
-650 MB to hold. Merging them all took 6 s and 1.7 GB.
+700 MB to hold. Merging them all took 6 s and 1.7 GB.
+
+## How words are read
+Case, accents, curly quotes and invisible characters don't hide a word, so `election` finds
+`“L’Élection”`. `words TEXT` shows how a text is read. `vaccin*` matches any word that begins with
+`vaccin`, even in a phrase or beside `NEAR`, and a phrase may be in “curly quotes”.
+- **Accents no longer tell words apart.** `résumé` and `resume` are the same word.
+- **Chinese and the like are split only at separators.** `疫苗安全` is one word, which `疫苗*` finds
+  and `安全` doesn't.
+- **The tables are Unicode 17.0's,** and stored segments depend on them. The build stops if the
+  toolchain has another version, and a test has a checksum of how every character is read. Other
+  tables need a new segment format.
+- **Older folders open as they are,** and are searched by the new rules at once. A `segment 1` file
+  that isn't plain ASCII takes about twice as long to open as it did, since it's indexed by both
+  rules. Merging it, even alone, writes `segment 2`, which the older program can't open.
 
 ## Looking after a folder
 - **Restore a backup whole, into an empty folder.** Don't mix files from different times.
@@ -71,8 +86,12 @@ nothing else changes the folder's files.
 
 **Searching** (src/index.stet, search.stet, segment.stet, words.stet)
 - Given a parsed query, a search returns every visible claim that matches, once each and oldest
-  first, and nothing else. Matching is R11, R14 and R15, stated on the claim's own text and verdict.
-  Parsing the query is only tested.
+  first, and nothing else. Matching is R11, R14, R15 and R12's prefixes, stated on the claim's own
+  text and verdict, so it's the same for either format. Parsing the query, including which words
+  are prefixes, is only tested. The toolchain's Unicode tables are taken as given.
+- Making one of a parsed phrase's words a prefix loses no claim that the phrase matched, and none of
+  its occurrences.
+- `words.split` gives exactly R11's words, even by its shortcut for plain ASCII.
 - **P2 and P3** (src/positions.stet). Phrase starts and proximity are exactly as R14 says, and the
   lists that a search passes to P2 are always ascending.
 - `show` gives the visible claim that has the ID, and refuses if there's none. No ID is visible twice.
@@ -117,7 +136,8 @@ nothing else changes the folder's files.
   only tested, as are the names that files are written under, and what a disk keeps in a crash.
 
 ## What's checked as it runs
-- On opening, each live segment is indexed afresh from its claims, and has to give the file's bytes.
+- On opening, each live segment is indexed afresh from its claims, and has to give the file's bytes
+  in the file's format. That sound files in format 1 pass this is only tested.
 - Before a merge is recorded, its output in memory has to hold just the documents that P1 keeps, each
   as it is in the inputs, or the program panics. The proofs about `merge end` rest on that check.
   That a right output passes it is only tested.
@@ -125,12 +145,14 @@ nothing else changes the folder's files.
   that FOLDER is still the folder that was opened.
 
 ## What's only tested
-- **P5.** Replies agree with a model that scans a list, over random sessions with reopenings.
+- **P5.** Replies agree with a model that scans a list, over random sessions with reopenings,
+  prefixes and both formats.
 - **P6.** Simulated kills, power cuts and disk failures leave each change whole or absent, keep
   what was acknowledged, and bring back no withdrawn claim. `stet test --thorough` tries every single
   fault of its sessions, some of which begin by recovering a used folder. Several faults at once
   need `--for`. test/kill.py also kills the real program.
-- **P7.** Each byte of a sample segment is changed in turn. Opening fails and changes no file.
+- **P7.** Each byte of a sample segment, in each format, is changed in turn. Opening fails and
+  changes no file.
 - A random session's checkpoint is refused wherever it's cut after its `S`. Each of a session's
   earlier journals, put beside its last segments, is refused or opens just as R16 says.
 - Generated records and segments read back as they were written, and after each step of a random
