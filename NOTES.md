@@ -19,6 +19,12 @@ None.
    a live segment of either format is refused.
 10. Making one of a phrase's words a prefix never loses a claim that the phrase matched.
 11. Words are read by Unicode 17.0's tables. Other tables must not slip in unnoticed.
+12. Every word that `suggest` lists begins with the prefix, and none is listed twice.
+13. Suggestions are in R19's order, and no candidate that's left out would come before one that's
+    listed.
+14. `suggest` changes nothing.
+15. By rule 1, a withdrawn claim adds to no COUNT, and a word that only withdrawn claims hold is never
+    suggested, even while a segment still stores it. So a merge never changes a suggestion.
 
 ## Other rules
 - A segment is well formed only if its `T` lines are exactly those that its texts give by its
