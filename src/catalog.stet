@@ -10,6 +10,7 @@ import ./layout { Counters, Layout }
 import ./query { Query }
 import ./search
 import ./segment { Document, Segment }
+import ./suggestions { Suggestion }
 
 type Live { segment: Frozen<Segment>, visible: Size }
 type Place { segment: Int, row: Size }
@@ -281,6 +282,13 @@ fn add_hits(edit hits: List<read Document>, segment: Segment, query: Query, dead
     document = segment.documents[row]
     if not dead.has(document.number) { hits.push(document) }
   }
+}
+
+// Returns the commonest words of the visible claims that begin with the prefix (R19).
+pub fn Catalog.suggest(self, prefix: Str) -> List<Suggestion> {
+  var counts = Map<Text, Int>()
+  for _, live in @live { live.segment.add_holders(prefix, @layout.dead, edit counts) }
+  suggestions.best(counts)
 }
 
 // Returns the live segments by ascending number.

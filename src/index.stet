@@ -12,6 +12,8 @@ import ./layout
 import ./query { Query }
 import ./search
 import ./segment { Document }
+import ./suggestions { Suggestion }
+import ./words
 import ./workers { Job, Ticket }
 
 pub table Refusal | word: Str {
@@ -226,6 +228,12 @@ pub fn Index.search(self, query: Query) -> List<Str> {
   }
 
   @catalog.search(query).map(hit => hit.content.id[..])
+}
+
+// Returns the commonest words of the committed claims that begin with the text's last word (R19).
+pub fn Index.suggest(self, text: Str) -> List<Suggestion> {
+  typed = words.split(text)
+  @catalog.suggest(typed.last() else return [])
 }
 
 pub fn Index.show(self, id: Name) -> read Claim {

@@ -284,6 +284,26 @@ fn Postings.of(take pairs: List<(Size, Position)>) -> Postings {
   Postings { rows: pairs.map(pair => pair.0), positions: pairs.map(pair => pair.1) }
 }
 
+// For each word that begins with the prefix, adds how many documents hold it and aren't dead. A
+// word that only dead ones hold gets no entry.
+pub fn Segment.add_holders(self, prefix: Str, dead: Set<Int>, edit counts: Map<Text, Int>) {
+  for word in starting_with(@vocabulary, prefix) {
+    count = @postings[word].count_rows(row => not dead.has(@documents[row].number))
+    if count > 0 { counts.get_or_insert(word, 0) += count }
+  }
+}
+
+// Counts the rows that pass the test, once each.
+fn Postings.count_rows(self, passes: fn(Size) -> Bool) -> Size {
+  var count = 0
+  for at, row in @rows {
+    if at > 0 and @rows[at - 1] == row { continue }
+    if passes(row) { count += 1 }
+  }
+
+  count
+}
+
 fn starting_with(sorted: [Text], prefix: Str) -> [Text] {
   proved require sorted.is_sorted()
   claim every word: Text {
