@@ -77,6 +77,10 @@ fn perform(edit index: Index, take operation: Operation) -> Text {
       found = words.split(text)
       listing("words {found.size}", found)
     }
+    :suggest(text) => {
+      listed = index.suggest(text)
+      listing("suggestions {listed.size}", listed.map(each => "{each.word}:{each.count}"))
+    }
     :segments => listing(
       "segments",
       index.segments().map(each => "{each.number}:{each.visible}/{each.stored}"),

@@ -257,6 +257,70 @@ test "the given example of prefixes" with scenarios {
   ]))
 }
 
+test "the given example of suggestions as claims are committed" with scenarios {
+  with_machine(() => {
+    expect_session([
+      ("add a false The vaccine alters DNA", "pending"),
+      ("add b true Vaccination, vaccination, vaccination!", "pending"),
+      ("add c mixed One vaccine beats other vaccines", "pending"),
+      ("suggest vacc", "suggestions 0"),
+      ("commit", "committed 1"),
+      ("suggest vacc", "suggestions 3 vaccine:2 vaccination:1 vaccines:1"),
+      ("suggest vaccine", "suggestions 2 vaccine:2 vaccines:1"),
+      ("suggest accine", "suggestions 0"),
+    ])
+    expect_session([
+      ("add d false Vaccines cause autism", "pending"),
+      ("add e true Vaccines save lives", "pending"),
+      ("suggest vacc", "suggestions 3 vaccine:2 vaccination:1 vaccines:1"),
+      ("commit", "committed 2"),
+      ("suggest vacc", "suggestions 3 vaccines:3 vaccine:2 vaccination:1"),
+      ("suggest a", "suggestions 2 alters:1 autism:1"),
+      ("segments", "segments 1:3/3 2:2/2"),
+    ])
+  })
+}
+
+test "the given example of how a suggestion's prefix is read" with scenarios {
+  with_machine(() => expect_session([
+    ("add a false L’Élection était truquée 💉", "pending"),
+    ("add b true New election rules for electric cars on the Straße", "pending"),
+    ("commit", "committed 1"),
+    ("suggest new Élec", "suggestions 2 election:2 electric:1"),
+    ("suggest elec*", "suggestions 2 election:2 electric:1"),
+    (`suggest ("ELEC `, "suggestions 2 election:2 electric:1"),
+    ("suggest straß", "suggestions 1 strasse:1"),
+    ("suggest elec💉", "suggestions 1 💉:1"),
+  ]))
+}
+
+test "the given example of more than ten candidates" with scenarios {
+  with_machine(() => expect_session([
+    ("add a true p1 p2 p3 p4 p5 p6 p7 p8 p9 p10 pz", "pending"),
+    ("commit", "committed 1"),
+    ("add b true pa pb pc pd pe pf pg ph pi pj pz", "pending"),
+    ("commit", "committed 2"),
+    ("suggest p", "suggestions 10 pz:2 p1:1 p10:1 p2:1 p3:1 p4:1 p5:1 p6:1 p7:1 p8:1"),
+    ("suggest p1", "suggestions 2 p1:1 p10:1"),
+  ]))
+}
+
+test "the given example of `suggest` with a bad or wordless TEXT" with scenarios {
+  with_machine(() => expect_session([
+    ("suggest a", "suggestions 0"),
+    ("add a true a b", "pending"),
+    ("commit", "committed 1"),
+    ("suggest", "error missing"),
+    ("suggest ", "error missing"),
+    ("suggest a\tb", "error syntax"),
+    ("suggest *", "suggestions 0"),
+    ("suggest  ", "suggestions 0"),
+    ("Suggest a", "error operation"),
+    ("suggest a b", "suggestions 1 b:1"),
+    ("commit", "nothing"),
+  ]))
+}
+
 test "there has to be exactly one argument" with scenarios {
   with_machine(() => {
     for arguments in ["", "a b"] {

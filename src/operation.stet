@@ -15,6 +15,7 @@ pub type Operation =
   | search(Query)
   | show(Name)
   | words(ClaimText)
+  | suggest(ClaimText)
   | segments
   | begin_merge(Name, segments: List<Int>)
   | end_merge(Name)
@@ -36,6 +37,7 @@ pub fn parse(line: [u8]) -> Operation {
     "search" => :search(parse_query(rest))
     "show" => :show(parse_name(rest))
     "words" => :words(parse_text(rest))
+    "suggest" => :suggest(parse_text(rest))
     "segments" => without_fields(:segments, rest)
     "merge" => parse_merge(rest else fail BadLine.operation)
     "checkpoint" => without_fields(:checkpoint, rest)

@@ -48,6 +48,14 @@ test "the TEXT of `words` is checked as in `add`" {
   expect parse("words {"\u{ad}".repeat(32_768)}\t") fails BadLine.long
 }
 
+test "the TEXT of `suggest` is checked as in `words`" {
+  expect parse("suggest  x y ") == :suggest(" x y ")
+  expect parse(each("suggest", "suggest ")) fails BadLine.missing
+  expect parse("suggest a{each("\t", "\r", "\u{7f}")} b") fails BadLine.syntax
+  expect parse("suggest {"é".repeat(32_768)}") succeeds
+  expect parse("suggest {"\u{ad}".repeat(32_768)}\t") fails BadLine.long
+}
+
 test "merge operations" {
   expect parse("merge begin m") == :begin_merge("m", [])
   expect parse("merge begin 1 3 2 3") == :begin_merge("1", [3, 2, 3])
