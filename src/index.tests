@@ -214,7 +214,7 @@ fn Index.attempt(edit self, step: Step) {
       :end_merge(name) => _ = @end_merge(name)
       :drop_merge(name) => @drop_merge(name)
       :checkpoint => @checkpoint()
-      :search(_) | :show(_) | :segments => {}
+      :search(_) | :suggest(_) | :show(_) | :segments => {}
     }
   } catch Refusal(_) {}
 }

@@ -1,10 +1,10 @@
 // These tests run the real main on a simulated machine.
-import random
+import random { Rng }
 import server/scenarios {
   CommandResult, becomes_true, run_command, read_file, start_command, write_file,
 }
-import ./model { Model, in_format_1 }
-import ./random_steps { draw_step }
+import ./model { Entry, Model, Step, in_format_1 }
+import ./random_steps { draw_step, draw_words }
 
 fn with_machine(scene: fn()) { scenarios.run(main, autostart: false, scene) }
 
@@ -385,16 +385,19 @@ test "a worker writes while the driver waits, and the end of input drops its mer
   })
 }
 
-test "P5: replies agree with the model, through several runs on one folder" (seed: u64)
-    with scenarios {
+// Compares the replies with the model's. `expand` gives the steps to take for each one that's
+// drawn.
+fn check_against_model(seed: u64, expand: fn(edit Rng, Step) -> List<Step>) {
   var rng = random.new(seed), model = Model()
   with_machine(
     () => for _ in 0..4 {
       var input = "", output = ""
       for _ in 0..80 {
-        step = draw_step(edit rng, model.live_segments())
-        input.add("{step.line()}\n")
-        output.add("{model.reply(step)}\n")
+        drawn = draw_step(edit rng, model.live_segments())
+        for step in expand(edit rng, drawn) {
+          input.add("{step.line()}\n")
+          output.add("{model.reply(step)}\n")
+        }
       }
 
       expect run_command("db", input: input) == CommandResult { stdout: output }
@@ -407,4 +410,26 @@ test "P5: replies agree with the model, through several runs on one folder" (see
       }
     }
   )
+}
+
+test "P5: replies agree with the model, through several runs on one folder" (seed: u64)
+    with scenarios {
+  check_against_model(seed, (_, step) => [step])
+}
+
+// Gives a new claim more words, and asks for suggestions after the step.
+fn with_suggestion(edit rng: Rng, step: Step) -> List<Step> {
+  letters = draw_words(edit rng, 16)
+  wordier: Step = match step {
+    :add(entry) => :add(Entry { ..entry, letters })
+    :revise(entry) => :revise(Entry { ..entry, letters })
+    else => step
+  }
+
+  [wordier, :suggest(draw_words(edit rng, 3))]
+}
+
+test "P5: suggestions agree with the model after every step, and change no other reply" (seed: u64)
+    with scenarios {
+  check_against_model(seed, with_suggestion)
 }

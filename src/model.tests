@@ -21,6 +21,7 @@ pub type Step =
   | commit
   | rollback
   | search(Test)
+  | suggest(letters: Text)
   | show(id: Text)
   | segments
   | begin_merge(name: Text, List<Int>)
@@ -33,6 +34,17 @@ table spellings(letter: u8) -> (Str, Str, Str) {
   'x' or 'X' => ("ma", "MÀ", "mA\u{301}")
   'y' or 'Y' => ("masse", "Ma\u{ad}ße", "MASSE")
   'z' or 'Z' => ("❤", "❤\u{fe0f}", "❤\u{200d}")
+  'a'        => ("m", "M", "ḿ")
+  'b'        => ("m2", "M2", "m2")
+  'c'        => ("m10", "m10", "M10")
+  'd'        => ("mas", "más", "MAS")
+  'e'        => ("mass", "Maß", "mass")
+  'f'        => ("masses", "Masses", "maßes")
+  'g'        => ("me", "mé", "ME")
+  'h'        => ("mz", "MŽ", "mz")
+  'i'        => ("mø", "MØ", "mø")
+  'j'        => ("mσ", "MΣ", "mς")
+  'k'        => ("ama", "AMA", "ama")
   else       => ("q", "Q", "q")
 }
 
@@ -68,6 +80,7 @@ pub fn Step.line(self) -> Text {
     :commit => "commit"
     :rollback => "rollback"
     :search(test) => "search {test.spelling()}"
+    :suggest(letters) => "suggest ({spell(letters)}"
     :show(id) => "show {id}"
     :segments => "segments"
     :begin_merge(name, listed) => "merge begin {name}{spaced(listed)}"
@@ -166,6 +179,7 @@ pub fn Model.reply(edit self, step: Step) -> Text {
       hits = @visible().filter(entry => test.holds(entry))
       "hits {hits.size}" + hits.map(entry => " {entry.id}").join("")
     }
+    :suggest(letters) => @suggest(letters)
     :show(id) => {
       visible = @visible()
       if visible.first_where(entry => entry.id == id) is some(entry) {
@@ -192,6 +206,21 @@ pub fn Model.reply(edit self, step: Step) -> Text {
     }
     :checkpoint => "checkpointed"
   }
+}
+
+fn Model.suggest(self, typed: Str) -> Text {
+  prefix = spellings(typed.bytes.last() else return "suggestions 0").0
+  visible = @visible()
+  var candidates = List<(Int, Text)>()
+  for letter in "abcdefghijkqxyz".bytes {
+    word = spellings(letter).0
+    count = visible.count(entry => entry.letters.bytes.has(letter))
+    if count > 0 and word.starts_with(prefix) { candidates.push((-count, word)) }
+  }
+
+  candidates.sort()
+  listed = candidates.first_items(10)
+  "suggestions {listed.size}" + listed.map(each => " {each.1}:{-each.0}").join("")
 }
 
 fn Model.add(edit self, entry: Entry) -> Text {

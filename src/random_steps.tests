@@ -55,3 +55,10 @@ pub fn draw_step(edit rng: Rng, live: [Int]) -> Step {
     else => :checkpoint
   }
 }
+
+// Up to `most` words, from so many that more than ten can share a prefix.
+pub fn draw_words(edit rng: Rng, most: Size) -> Text {
+  choices = "aaabcdefghijkxyz".char_list()
+  count = rng.below(most + 1)
+  Text.from_chars(List.filled_by(count, _ => choices[rng.below(choices.size)]))
+}

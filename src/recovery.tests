@@ -25,7 +25,7 @@ fn files() -> Map<Text, List<u8>> { main_host().edit_disk(disk => copy disk.file
 // Steps whose replies show all the committed state, apart from its counters.
 fn survey() -> List<Step> {
   steps: List<Step> = [:segments, :search(:negation(:phrase("q"))), :search(:phrase("x"))]
-  steps + ids.map(id => Step.show(id))
+  steps + ids.map(id => Step.show(id)) + [Step.suggest("x")]
 }
 
 // Runs the steps while Stet injects faults, and then reopens the folder. Its state has to be that
