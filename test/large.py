@@ -54,6 +54,9 @@ expect_session("unicode", [
     (f"search {marks[::-1]}", hits([3])),
     ("search " + "“" * 21845 + "z", hits([1])),
     ("search " + "a“z”" * 8192, hits([1])),
+    (f"suggest {most_words}", "suggestions 1 z:1"),
+    (f"suggest {most_words}z", "error long"),
+    (f"suggest {marks}", f"suggestions 1 {marks[::-1]}:1"),
 ])
 
 CLAIMS, PER_SEGMENT = 200_000, 1_000
@@ -74,12 +77,19 @@ steps.append(("checkpoint", "checkpointed"))
 expect_session("many", steps)
 
 inputs = " ".join(str(SEGMENTS + s) for s in numbers)
+suggestions = [
+    ("suggest i", "suggestions 3 " + " ".join(f"{word}:{CLAIMS // 2}" for word in ["in", "index", "is"])),
+    ("suggest 1", "suggestions 10 " + " ".join(f"{word}:1" for word in sorted(map(str, range(1, CLAIMS, 2)))[:10])),
+    ("suggest g998", "suggestions 0"),
+]
 expect_session("many", [
     ('search "of the index"', hits(range(1, CLAIMS, 2))),
     ('search "claim 1* i*"', hits([n for n in range(1, CLAIMS, 2) if str(n)[0] == "1"])),
     ("search " + "1*" * 32768, hits([])),
+    *suggestions,
     (f"merge begin all {inputs}", f"merging all {inputs}"),
     ("search g7 NEAR/2 index OR g8", hits(range(7, CLAIMS, 1000))),
     ("merge end all", f"merged {2 * SEGMENTS + 1} claims {CLAIMS // 2} purged {CLAIMS // 2}"),
     ("search NOT nothing", hits(range(1, CLAIMS, 2))),
+    *suggestions,
 ])
