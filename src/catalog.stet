@@ -284,10 +284,51 @@ fn add_hits(edit hits: List<read Document>, segment: Segment, query: Query, dead
   }
 }
 
+// How many visible claims hold the word.
+pub spec fn Catalog.holders(self, word: Str) -> Int {
+  @live.entry_list().sum(each => segment.holders(each.value.segment.documents, word, @layout.dead))
+}
+
+// R19, stated on the claims' own texts.
+pub spec fn Catalog.are_suggestions(self, listed: [Suggestion], prefix: [u8]) -> Bool {
+  suggestions.are_ranked(listed)
+    and (every each in listed {
+      each.word.bytes.starts_with(prefix) and each.count > 0 and each.count == @holders(each.word)
+    })
+    and every word: Text {
+      if word.bytes.starts_with(prefix) and @holders(word) > 0 {
+        suggestions.account_for(listed, word, @holders(word))
+      }
+    }
+}
+
 // Returns the commonest words of the visible claims that begin with the prefix (R19).
 pub fn Catalog.suggest(self, prefix: Str) -> List<Suggestion> {
+  claim @are_suggestions(result, prefix.bytes)
+
+  // A word that only withdrawn claims hold is never shown.
+  claim every each in result {
+    any document: Document { @is_visible(document) and document.has_word(each.word) }
+  }
+
   var counts = Map<Text, Int>()
-  for _, live in @live { live.segment.add_holders(prefix, @layout.dead, edit counts) }
+  for _, live in @live {
+    invariant every word, count in counts { word.starts_with(prefix) and count > 0 }
+    invariant every word, _ in counts {
+      any document: Document { @is_visible(document) and document.has_word(word) }
+    }
+
+    invariant every word: Text {
+      if word.starts_with(prefix) {
+        (counts.get(word) else 0) + _rest.entry_list()
+            .sum(each => segment.holders(each.value.segment.documents, word, @layout.dead))
+          == @holders(word)
+      }
+    }
+
+    live.segment.add_holders(prefix, @layout.dead, edit counts)
+  }
+
   suggestions.best(counts)
 }
 

@@ -18,6 +18,10 @@ pub spec fn Document.has_word_at(self, word: Str, position: Int, rule: Rule) -> 
   words.words_in(@content.text, rule).get(position) == some(word.bytes)
 }
 
+pub spec fn Document.has_word(self, word: Str) -> Bool {
+  any position: Int { @has_word_at(word, position, :current) }
+}
+
 pub spec fn Document.has_prefix_at(self, prefix: Str, position: Int) -> Bool {
   any word: Text {
     word.starts_with(prefix) and @has_word_at(word, position, :current)
@@ -284,23 +288,73 @@ fn Postings.of(take pairs: List<(Size, Position)>) -> Postings {
   Postings { rows: pairs.map(pair => pair.0), positions: pairs.map(pair => pair.1) }
 }
 
+// How many of the documents hold the word, and aren't dead.
+pub spec fn holders(documents: [Document], word: Str, dead: Set<Int>) -> Int {
+  documents.count(document => document.has_word(word) and not dead.has(document.number))
+}
+
 // For each word that begins with the prefix, adds how many documents hold it and aren't dead. A
 // word that only dead ones hold gets no entry.
 pub fn Segment.add_holders(self, prefix: Str, dead: Set<Int>, edit counts: Map<Text, Int>) {
-  for word in starting_with(@vocabulary, prefix) {
-    count = @postings[word].count_rows(row => not dead.has(@documents[row].number))
+  claim every word: Text {
+    counts.get(word)
+      == if word.starts_with(prefix) {
+        raised((old counts).get(word), holders(@documents, word, dead))
+      } else {
+        (old counts).get(word)
+      }
+  }
+
+  matching = starting_with(@vocabulary, prefix)
+  prove @vocabulary.all_distinct(word => word)
+  prove matching.all_distinct(word => word)
+  prove every word: Text {
+    matching.has(word) == (@postings.has(word) and word.starts_with(prefix))
+  }
+
+  prove every word: Text { @postings.has(word) or holders(@documents, word, dead) == 0 } by {
+    rows_hold_word(self, word)
+  }
+
+  for at, word in matching {
+    invariant every w: Text {
+      counts.get(w)
+        == if matching[..at].has(w) {
+          raised((old counts).get(w), holders(@documents, w, dead))
+        } else {
+          (old counts).get(w)
+        }
+    }
+
+    prove not matching[..at].has(word)
+    count = @count_holders(word, dead)
     if count > 0 { counts.get_or_insert(word, 0) += count }
   }
 }
 
-// Counts the rows that pass the test, once each.
-fn Postings.count_rows(self, passes: fn(Size) -> Bool) -> Size {
-  var count = 0
-  for at, row in @rows {
-    if at > 0 and @rows[at - 1] == row { continue }
-    if passes(row) { count += 1 }
+spec fn raised(count: Int?, more: Int) -> Int? {
+  if more > 0 { some((count else 0) + more) } else { count }
+}
+
+fn Segment.count_holders(self, word: Str, dead: Set<Int>) -> Size {
+  proved require @postings.has(word)
+  claim result == holders(@documents, word, dead)
+
+  proof rows_hold_word(self, word)
+  rows = @postings[word].rows
+  var count = 0, next_row = 0
+  for at, row in rows {
+    invariant next_row == if at == 0 { 0 } else { rows[at - 1] + 1 }
+    invariant 0 <= next_row <= @documents.size
+    invariant count == holders(@documents[..next_row], word, dead)
+
+    if row < next_row { continue }  // The document repeats the word.
+    proof no_holders_between(@documents, next_row, row, word, dead)
+    if not dead.has(@documents[row].number) { count += 1 }
+    next_row = row + 1
   }
 
+  proof no_holders_between(@documents, next_row, @documents.size, word, dead)
   count
 }
 
@@ -309,6 +363,8 @@ fn starting_with(sorted: [Text], prefix: Str) -> [Text] {
   claim every word: Text {
     result.has(word) == (sorted.has(word) and word.starts_with(prefix))
   }
+
+  claim if sorted.all_distinct(word => word) { result.all_distinct(word => word) }
 
   rest = sorted[sorted.partition_point(word => word < prefix)..]
   rest[..rest.partition_point(word => word.starts_with(prefix))]
@@ -383,4 +439,37 @@ pub fn Segment.decode(file: [u8]) -> Segment? {
 fn parse_document(line: Str) -> Document? {
   (number, some(fields)) = line.cut(' ') else return none
   Document { number: try decimals.parse_positive(number), content: try Claim.parse(fields) }
+}
+
+// A word's rows are those of the documents that hold it.
+proof fn rows_hold_word(segment: Segment, word: Str) {
+  claim if segment.postings.get(word) is some(entry) {
+    every row in entry.rows {
+      row < segment.documents.size and segment.documents[row].has_word(word)
+    }
+  }
+
+  claim every row, document in segment.documents {
+    if document.has_word(word) {
+      segment.postings.get(word) is some(entry) and entry.rows.has(row)
+    }
+  }
+
+  prove if segment.postings.get(word) is some(entry) {
+    every at, row in entry.rows { is_posted(segment.postings, word, row, entry.positions[at]) }
+  }
+}
+
+proof fn no_holders_between(
+  documents: [Document],
+  start: Int,
+  end: Int,
+  word: Str,
+  dead: Set<Int>,
+) {
+  require 0 <= start <= end <= documents.size
+  require every row in start..end { not documents[row].has_word(word) }
+  claim holders(documents[..end], word, dead) == holders(documents[..start], word, dead)
+
+  if start < end { no_holders_between(documents, start, end - 1, word, dead) }
 }
