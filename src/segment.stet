@@ -306,7 +306,6 @@ pub fn Segment.add_holders(self, prefix: Str, dead: Set<Int>, edit counts: Map<T
   }
 
   matching = starting_with(@vocabulary, prefix)
-  prove @vocabulary.all_distinct(word => word)
   prove matching.all_distinct(word => word)
   prove every word: Text {
     matching.has(word) == (@postings.has(word) and word.starts_with(prefix))

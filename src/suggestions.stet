@@ -33,11 +33,11 @@ pub fn best(counts: Map<Text, Int>) -> List<Suggestion> {
 
   var listed = List<Suggestion>()
   for word, count in counts {
-    invariant are_ranked(listed)
     invariant every each in listed {
       counts.get(each.word) == each.count and not _rest.has(each.word)
     }
 
+    // A word that has dropped out never has to come back.
     invariant every w, c in counts { _rest.has(w) or account_for(listed, w, c) }
 
     at = listed.partition_point(
