@@ -60,6 +60,19 @@ Case, accents, curly quotes and invisible characters don't hide a word, so `elec
   that isn't plain ASCII takes about twice as long to open as it did, since it's indexed by both
   rules. Merging it, even alone, writes `segment 2`, which the older program can't open.
 
+## Suggesting words
+`suggest TEXT` completes TEXT's last word, for a search box. It lists up to ten words, commonest
+first, each with the number of claims that hold it, so `suggest new vacc` might reply
+`suggestions 2 vaccine:3 vaccination:1`. In the library, `index.suggest(text)` returns a List of
+`Suggestion { word, count }`.
+- **Only visible claims count.** An addition counts once it's committed, and a withdrawn claim stops
+  counting at its commit, with no need for a merge.
+- **Each call counts afresh,** so no other operation pays for it. On 300,000 claims of 25 words, in
+  up to 300 segments, prefixes of two or three letters took from under 1 ms to 50 ms for the
+  commonest, and one letter up to 0.2 s.
+- **Merging keeps it quick,** since it looks in every segment, as a search does. With those claims
+  in 30,000 to 300,000 segments, two or three letters took 40 to 300 ms.
+
 ## Looking after a folder
 - **Restore a backup whole, into an empty folder.** Don't mix files from different times.
 - **A short journal isn't always noticed.** Opening stops with `damaged journal`, and changes no
@@ -96,6 +109,15 @@ nothing else changes the folder's files.
   lists that a search passes to P2 are always ascending.
 - `show` gives the visible claim that has the ID, and refuses if there's none. No ID is visible twice.
 - `segments` gives each live segment once, in order, with its true counts (src/catalog.stet).
+
+**Suggesting** (src/index.stet, catalog.stet, segment.stet, suggestions.stet)
+- Every word that `Index.suggest` lists begins with the text's last word, and none is listed twice.
+  A text without words gets none.
+- Each count is the number of visible claims whose text has the word, and a word that only withdrawn
+  claims hold is never listed.
+- There are at most ten, in R19's order. A candidate is left out only if ten are listed that all
+  come before it.
+- It changes nothing: the compiler checks that it only reads the index, and uses no file.
 
 **Changing** (src/index.stet, catalog.stet)
 - `add`, `retract` and `revise` are refused exactly when R2 says, and change only their own ID.
@@ -146,7 +168,7 @@ nothing else changes the folder's files.
 
 ## What's only tested
 - **P5.** Replies agree with a model that scans a list, over random sessions with reopenings,
-  prefixes and both formats.
+  prefixes, suggestions and both formats.
 - **P6.** Simulated kills, power cuts and disk failures leave each change whole or absent, keep
   what was acknowledged, and bring back no withdrawn claim. `stet test --thorough` tries every single
   fault of its sessions, some of which begin by recovering a used folder. Several faults at once
