@@ -33,6 +33,8 @@ pub fn best(counts: Map<Text, Int>) -> List<Suggestion> {
 
   var listed = List<Suggestion>()
   for word, count in counts {
+    // The list stays in order, so it can be searched by halves.
+    invariant are_ranked(listed)
     invariant every each in listed {
       counts.get(each.word) == each.count and not _rest.has(each.word)
     }
