@@ -38,3 +38,65 @@ now refuses the cases of 1 that no kill could leave, and README.md gives the res
    hadn't finished after 6 minutes. The spec sets no limit on a query's time.
 5. **A new segment gets the default permissions,** even if a merge's inputs were private. To keep an
    index private, set the folder's mode.
+
+## 2027-01-06: second review, after format 2, prefixes and suggestions
+Tried on the built driver, with no bug found:
+- 1,000 random folders of 1,200 operations against a new model written from the spec, with odd text,
+  prefixes, curly quotes, suggestions, mixed formats, numbers near 2^63, and every file's bytes
+  compared. `words` on each character that Python's Unicode 14 tables assign and a TEXT may hold, and
+  on Rust's Unicode 17 letters and numbers.
+- 64 KB texts and queries of marks, symbols and prefixes; 300,000 claims, before and after revising
+  half and merging (`suggest` took under 0.1 s); the same claims written by the format 1 program; and
+  25,000 open merges.
+- 400 sessions sent KILL, TERM, INT or HUP; 782 changed or shortened files; odd folder names; an
+  index inside another; and replies piped back in.
+
+Tried on the library: README.md's example, odd texts for `suggest`, and two indexes in one process.
+
+### Bug found, not fixed
+1. **In the library, using a second index can make the first's merge fail.** Run this where neither
+   `a` nor `b` exists:
+
+       workers.run_beside(() => {
+         var index = Index.open("a")
+         for s in 1..=5 {
+           for i in 0..50_000 { index.add(Claim { id: "c{s}-{i}", verdict: :mixed, text: "w{i}" }) }
+           _ = index.commit()
+         }
+         for s in 1..=5 { _ = index.begin_merge("m{s}", [s]) }
+         workers.run_beside(() => Index.open("b").close())
+         for s in 1..=5 { _ = index.end_merge("m{s}") }
+         index.close()
+       })
+
+   All five merges should end (R9). Each folder has one Index, inside its own `run_beside` as in
+   README.md's `demo`, and the spec only fails a merge this way if its worker can't write. But
+   `end_merge("m5")` failed with `MergeUnwritten`, the driver's `error storage`, in 20 runs of 20 on
+   a sound disk. Without the line that opens `b`, it failed in none.
+
+   It doesn't need nesting or five merges. Two tasks under `tasks.all`, each with its own folder and
+   `run_beside`, each merged two of six segments of 1,000 claims: one merge failed in 10 runs of 20.
+   With one `run_beside` around both, none did. A merge that's begun inside `run_beside` and ended
+   just after it also failed, every time. No claim was lost, only the merge.
+
+### For the owner to decide
+The spec asks for these or allows them, so they aren't counted as bugs.
+1. **A second driver that only reads can undo an acknowledged retraction, with no warning.** On
+   300,000 claims, start a second driver for one `suggest`. In the 2 s that it takes to open, give the
+   first `retract c1` and `commit`, which replies `committed 301`. Both exit 0, and at the next opening
+   `show c1` shows the claim. An acknowledged addition is lost in the same way. You chose to take no
+   lock, but the first review saw only failures that stop with a message, and README.md says only
+   "can break the first's work". A search box makes a second driver likelier.
+2. **One changed byte in the journal can bring back a withdrawn claim.** Commit a retraction, and
+   change the journal's last LF to `*` or a tab. The folder opens, and `show` gives the claim, since
+   R16 takes that record for torn. No kill leaves a whole record followed by such a byte, so it could
+   be refused. A change to any other byte was refused.
+3. **R11 still misses some pasted text.** `cause` misses `vaccines<U+200B>cause`, since dropping the
+   zero-width space joins the words, though README.md says that invisible characters don't hide one.
+   `vaccines` misses `𝐯𝐚𝐜𝐜𝐢𝐧𝐞𝐬`, `covid` misses `ｃｏｖｉｄ`, `co2` misses `CO₂`, `lodz` misses
+   `Łódź`, and `biden` misses `Bidenʼs` (U+02BC).
+4. **A skipped run passes its `NOT` to the next word.** `tax NOT $ cuts` is read as `tax NOT cuts`, so
+   it finds `Tax rises` and misses `Tax cuts work`, with no error.
+5. **A suggested word may find nothing.** Add U+05DC U+05B7 U+034F U+05B4 U+05DD, the end of
+   "Jerusalem" in pointed Hebrew. `suggest` lists it with COUNT 1, but a search for the word as listed
+   gives `hits 0`: with U+034F dropped, R11 puts the two vowels in the other order. This is rare.
