@@ -94,8 +94,9 @@ first, each with the number of claims that hold it, so `suggest new vacc` might 
   it, and the folder may then be refused.
 
 ## What's proved
-These hold for every call that returns. That no call panics is only tested. They also suppose that
-nothing else changes the folder's files.
+These hold for every call of the library that returns, so long as nothing else changes the folder's
+files. That no call panics is only tested, and so is the driver's reading of lines and writing of
+replies. R1 to R19 and P1 to P7 are SPEC.md's rules and promises.
 
 **Searching** (src/index.stet, search.stet, segment.stet, words.stet)
 - Given a parsed query, a search returns every visible claim that matches, once each and oldest
@@ -124,38 +125,43 @@ nothing else changes the folder's files.
 - A commit that succeeds makes the claims just what the pending changes said. The documents that it
   hides are those of the retracted IDs. That additions are numbered in queue order, and when a
   commit is `nothing` or `full`, are only tested.
-- Nothing but a commit changes which claims are visible, or their verdicts, texts or order. So no
-  merge or checkpoint brings back a withdrawn claim, for a search or for `show`.
+- While an index is open, nothing but a commit changes which claims are visible, or their verdicts,
+  texts or order. So no merge or checkpoint brings back a withdrawn claim. That it stays withdrawn
+  after a restart or a kill is tested (P6), and only the parts under "Saving and reopening" are proved.
 - A call that the engine refuses changes nothing in memory. Which word it's refused with is only
   tested.
 
 **Merging** (src/layout.stet, choice.stet, catalog.stet, index.stet)
-- **P1.** A merge is accepted exactly when it's valid. It leaves the same documents visible, takes
-  only B out of the dead set, and leaves the other segments alone. No document is ever in two
-  segments.
-- **P4.** The merge choice takes the first two by count and then number, and `merge begin` applies
-  it to the free live segments and their true counts.
+- **P1.** The step that puts a merge in place in memory accepts exactly the valid merges. It leaves
+  the same documents visible, takes only the purged ones out of the dead set, and leaves the other
+  segments alone. No document is ever in two segments.
+- **P4.** If no segments are listed, `merge begin` takes the two with the fewest visible claims that
+  aren't already being merged. Ties go to the lower number.
 - `merge begin` succeeds exactly when R8 says, and open merges never share a segment.
-- A merge's plan has B as the inputs' documents that are dead at its beginning, and what's built
-  from it has all their other documents, unchanged. Handing the plan to a worker, and its output and
-  B to `merge end`, is only tested, and checked as below. When `merge end` succeeds, and the numbers
-  in its reply, are only tested too.
+- A merge is planned to purge just the documents that were withdrawn when it began, and building
+  that plan keeps all the others unchanged.
+- The worker that carries out the plan is only tested. Its output in memory is checked as below, but
+  the file that it writes isn't read back before the inputs are deleted. When `merge end` succeeds,
+  and the numbers in its reply, are only tested too.
 
 **Saving and reopening** (src/folder.stet, journal.stet, catalog.stet)
 - Each commit's and merge's record, and each checkpoint, is a true account of the state in memory.
-  Replay accepts such a record, and arrives at the same counters, live segments and dead set.
-- Given those and the same segments, opening's cross-checks pass, and the same claims are visible.
-  They refuse exactly the states that break R16's rules on numbers, documents and IDs.
-- Those two are about one parsed record at a time, and about decoded segments. That the files' text
-  reads back as it was written, and the loops that read the files, are only tested.
+  Replaying that record succeeds, and gives the same counters, live segments and dead set.
+- If opening reads back that state and the same segments, it accepts them, and the same claims are
+  visible.
+- Opening's last check refuses exactly these: a document or segment number that hasn't been given
+  out, a document in two segments, a dead document in none, and an ID that's visible twice.
+- Those three start from records and segments that have already been read. Reading the files is only
+  tested: both that they read back as they were written, and that a damaged journal is refused, such
+  as one with a wrong CRC or a missing commit.
 - A commit's segment is written, flushed and renamed before its record is appended. A commit or a
   merge succeeds only once its record is flushed, and a merge deletes its inputs only after that.
 - Once a commit, a checkpoint or the recording of a merge has failed to write, none of them writes
-  again. A worker's failure only drops its own merge.
-- Opening cuts and deletes nothing until its checks have passed, so nothing in a folder that it finds
-  damaged. It never deletes a segment numbered above the next number that it read from the journal.
-  That it refuses such a folder or a torn checkpoint, and which of the other files it deletes, are
-  only tested, as are the names that files are written under, and what a disk keeps in a crash.
+  again until the folder is reopened. A worker's failure changes no claim or live segment.
+- Opening cuts and deletes nothing until its checks have passed, so a folder that it finds damaged is
+  left as it was. It never deletes a segment numbered above the journal's next number.
+- Only tested: that opening refuses a folder with such a segment or a torn checkpoint, which other
+  files it deletes, the names that files are written under, and what a disk keeps in a crash.
 
 ## What's checked as it runs
 - On opening, each live segment is indexed afresh from its claims, and has to give the file's bytes
