@@ -100,3 +100,58 @@ The spec asks for these or allows them, so they aren't counted as bugs.
 5. **A suggested word may find nothing.** Add U+05DC U+05B7 U+034F U+05B4 U+05DD, the end of
    "Jerusalem" in pointed Hebrew. `suggest` lists it with COUNT 1, but a search for the word as listed
    gives `hits 0`: with U+034F dropped, R11 puts the two vowels in the other order. This is rare.
+
+## 2027-01-06: third review, of what the second didn't try
+Tried on the built driver, which gave no wrong reply and lost no claim:
+- About 1,900 runs of a session that recovers, commits, merges and checkpoints, with each of its file
+  system calls in turn failed or killed by `strace`. This found the bug below.
+- 36,000 folders with a changed, repeated, moved or missing line but right CRCs, against a new model
+  of R16 and R17. The 4,300 that opened were then used and reopened.
+- 200 sessions of overlapping merges with slow flushes, and a worker's flush that took 35 s.
+- 48,000 rounds of revising and merging in one process, with no growth in memory or open files.
+  Dropping merges of 400,000 claims midway, and committing beside four, on four cores and on one.
+- A segment of 4.5 GB, an unreadable parent or subfolder, and a low limit on open files.
+
+Tried on the library: queries built by hand (empty, 1,000 deep, extreme gaps), and time limits on
+opening, committing and ending a merge. The code is unchanged, so the second review's bug is still open.
+
+### Bug found, not fixed
+1. **A failed flush prints two lines on standard error.** This is minor. Where `db` doesn't exist, run:
+
+       printf 'add a true x\ncommit\n' |
+         strace -f -o /dev/null -P "$PWD/db/commit.tmp" -e inject=fsync:error=EIO tmp/main db
+
+   SPEC.md's Failures says that this stops the driver with one line, `storage`. It exits 4, as it
+   should, but a caller that reads the first line gets the wrong one:
+
+       A file failed to close as it was dropped, so its last writes may be lost. To handle that, call Disk.close. (said once an hour)
+       storage
+
+   It's the same with ENOSPC or EDQUOT, and for a flush of the journal, `journal.tmp` or the folder.
+   If a worker's flush fails, the extra line is printed too, and the driver goes on.
+
+### For the owner to decide
+The spec asks for these or allows them, so they aren't counted as bugs.
+1. **If an open merge's file is damaged, `merge end` deletes the only good copy.** Commit `a`, commit
+   `b`, and give `merge begin m`. Once `merge-m.tmp` is written, empty it. `merge end m` replies
+   `merged 3 claims 2 purged 0` and deletes both inputs, and the driver exits 0. The next opening
+   stops with `damaged seg-3`, and both claims are gone. README.md names the gap: the file isn't read
+   back. It takes another program or a faulty disk, but a merge may stay open for any time. If the
+   file is deleted instead, the driver stops with `storage` and no committed claim is lost.
+2. **A merge that's short of memory crashes the driver.** 400,000 claims of 25 words take 410 MB. With
+   `STET_MEMORY=700M`, standing in for a container's limit, they open and can be searched. Merging
+   them all exits 101 with a stack trace, which Failures doesn't list. The folder still opens. The
+   merge alone could be dropped, as when its worker can't write.
+3. **A no-break space or a tab beside an operator makes it a word, with no error.** Add `Tax cuts` and
+   `Moon landing`. `tax OR moon` finds both, and `tax OR<U+00A0>moon` finds neither. Pasted text often
+   has such spaces. In the library, a line break does the same. Also, `tax -cuts` finds `Tax cuts`,
+   which most search boxes would leave out.
+4. **Naming the wrong folder can destroy files in it.** Take a folder that's no index, with a note
+   `journal` of one line without an LF, and a file `merge-notes.tmp`. `segments` exits 0, having
+   emptied the first and deleted the second (R16, R17). The note began `my only note`, as no torn
+   record could.
+5. **A read-only index can't be searched.** After `chmod -R a-w db`, as for a backup, opening stops
+   with `storage`, even though there's nothing to recover. README.md doesn't say so.
+6. **In the library, a time limit counts as a disk failure.** If `tasks.limit_waits` runs out while
+   `commit` or `end_merge` is flushing, every later commit and merge fails until the folder is
+   reopened, which drops the pending changes. `tasks.limit_waits(0s, () => index.commit())` shows it.
