@@ -1,12 +1,16 @@
 // The driver command: it opens the index in FOLDER, and answers the operations on standard input.
 import io
 import system { Env }
+import unix { FileControl }
 import ./driver
 import ./folder { Damage }
 import ./index { Index }
 import ./workers
 
 fn run(path: Path) {
+  // What another driver could still change is never read, so it's never written back.
+  claim before folder.load(files, _) { FileControl.flock(files.handle, :exclusive) returned :done }
+
   workers.run_beside(() => {
     var index = Index.open(path)
     driver.serve(edit index)

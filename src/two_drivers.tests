@@ -1,6 +1,7 @@
 // Several runs of the real main on one folder.
 import server/scenarios {
-  CommandResult, HostProcess, becomes_true, main_host, run_command, start_command,
+  CommandResult, HostProcess, becomes_true, main_host, read_file, run_command, start_command,
+  write_file,
 }
 import tasks
 import ./main
@@ -36,5 +37,80 @@ test "a second driver that's slow to open doesn't undo the first's retraction" w
     (first_run, second_run) = (finish(first), finish(second))
     expect run_command("db", input: "show c1\n") == CommandResult { stdout: "error unknown\n" }
     expect first_run.exit_code == 0 and second_run == busy()
+  })
+}
+
+// Returns whether the driver got the folder. If so, it has acknowledged all of its work.
+fn try_to_revise(id: Str, is_new: Bool) -> Bool {
+  run = run_command(
+    "db",
+    input: "{if is_new { "add" } else { "revise" }} {id} true new\ncommit\ncheckpoint\n",
+  )
+  if run == busy() { return false }
+  expect run.exit_code == 0 and run.stderr == ""
+  expect run.stdout.lines() is ["pending", committed, "checkpointed"]
+    and committed.starts_with("committed ")
+  true
+}
+
+test "however three drivers overlap, each is turned away or has all of its work kept"
+    with scenarios {
+  (is_new, gap) = (each(true, false), each(0ms, 10ms, 40ms))
+  with_machine(() => {
+    ids: List<Text> = ["a", "b", "c"]
+    if not is_new {
+      additions = ids.map(id => "add {id} false old\n").join("")
+      expect run_command("db", input: "{additions}commit\n").exit_code == 0
+    }
+
+    were_served = simulate(only: [], () => tasks.map_index(ids.size, at => {
+      _ = tasks.sleep(gap * at)
+      try_to_revise(ids[at], is_new)
+    }))
+
+    expect were_served.has(true)
+    for at, id in ids {
+      earlier = if is_new { "error unknown\n" } else { "claim {id} false old\n" }
+      expect run_command("db", input: "show {id}\n")
+        == CommandResult { stdout: if were_served[at] { "claim {id} true new\n" } else { earlier } }
+    }
+  })
+}
+
+fn files() -> Map<Text, List<u8>> { main_host().edit_disk(disk => copy disk.files) }
+
+test "by any path, a second driver is busy before it finds damage, and changes no file"
+    with scenarios {
+  with_machine(() => {
+    first = start_command("db")
+    expect_replies(
+      first,
+      "add a true x\ncommit\ncheckpoint\nmerge begin m 1\n",
+      "pending\ncommitted 1\ncheckpointed\nmerging m 1\n",
+    )
+    _ = tasks.sleep(1s)
+    expect files().keys().filter(path => path.contains("db/")).size == 3
+    expect read_file("db/merge-m.tmp") is not none
+    if each(false, true) { write_file("db/seg-9", "beyond the next") }
+
+    before = files()
+    for path in ["db", "db/", "./db", "db/."] {
+      expect run_command(path, input: "retract a\ncommit\n") == busy()
+    }
+
+    expect files() == before
+    expect run_command("other", input: "segments\n") == CommandResult { stdout: "segments\n" }
+    expect_replies(first, "merge end m\n", "merged 2 claims 1 purged 0\n")
+  })
+}
+
+test "a folder is free once its driver has ended, even by a kill" with scenarios {
+  with_machine(() => {
+    first = start_command("db")
+    expect_replies(first, "add a true x\ncommit\n", "pending\ncommitted 1\n")
+    expect run_command("db") == busy()
+    if each(true, false) { first.signal(:kill) } else { first.close_input() }
+    expect first.wait_for_exit(5s) is not none
+    expect run_command("db", input: "search x\n") == CommandResult { stdout: "hits 1 a\n" }
   })
 }
