@@ -25,6 +25,7 @@ None.
 14. `suggest` changes nothing.
 15. By rule 1, a withdrawn claim adds to no COUNT, and a word that only withdrawn claims hold is never
     suggested, even while a segment still stores it. So a merge never changes a suggestion.
+16. A second driver never undoes what the first acknowledged.
 
 ## Other rules
 - A segment is well formed only if its `T` lines are exactly those that its texts give by its
@@ -48,6 +49,8 @@ None.
   counts as a stray segment, wherever it leads.
 - The index keeps to the folder that it opened, even if that's renamed or FOLDER comes to lead to
   another. But a worker then can't write, so until it's reopened `merge end` gives `error storage`.
+- The driver's lock is an exclusive `flock` on FOLDER itself. On a disk that can't give one, the
+  driver stops with `storage`. The library neither takes the lock nor heeds it.
 - In the library, opening a folder drops the open merges of any earlier Index on it.
 - Failing to delete a file, to read standard input or to write a reply is `storage`, exit 4.
 - A CR is no line end: it belongs to the last field. The line limit doesn't count the LF.

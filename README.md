@@ -85,8 +85,11 @@ first, each with the number of claims that hold it, so `suggest new vacc` might 
   `damaged journal`, and no file is changed, since the record could be an acknowledged retraction.
 - **A live segment that's swapped** for another well-formed one is outside the promises. Opening may
   not notice, and a withdrawn claim can come back.
-- **Run one driver at a time.** No lock is taken, and even a search by a second driver can break the
-  first's work, since opening deletes the files that the first is writing.
+- **One driver has a folder at a time.** Another stops at once with `busy`, exit 5, and changes
+  nothing. The lock is an `flock` on the folder, which ends with the driver, even at a kill. On a
+  network disk it may keep out only the drivers on the same machine.
+- **The library takes no lock, and heeds none.** Its callers have to keep to one process, with no
+  driver beside it. Even opening a folder that another process is using can undo that one's commits.
 - **The folder's mode is what keeps an index private.** New segments get default permissions.
 - **A query's time has no limit.** A very long one can take minutes on a large index.
 - **After `storage`, make room before reopening.** Opening saves a record whose flush had failed by

@@ -5,6 +5,7 @@
 import file_details
 import io
 import system { Disk }
+import unix { FileControl }
 import ./catalog { Catalog, CommitPlan }
 import ./claims { Name }
 import ./decimals
@@ -25,6 +26,9 @@ pub fn Damage.message(self) -> Text {
     :damaged_segment(number) => "damaged {segment_name(number)}"
   }
 }
+
+// Another driver has the folder. No file has been read or changed.
+pub data Busy {}
 
 // Where a folder was found, and which one it was. Unlike an open folder, this can be copied.
 type Site { path: Path, identity: io.Stat }
@@ -71,15 +75,44 @@ spec fn number_in(name: Str) -> Int { value_of_digits(name.bytes.strip_prefix("s
 
 // Opens the folder, which is made if it's absent, and recovers from any kill (R16, R17).
 pub fn open(path: Path) -> (Folder, Catalog) {
+  claim never uses files except [find_or_make, recover]
+
+  recover(path, find_or_make(path))
+}
+
+// Like `open`, but fails with `Busy` while a Folder from another such call exists, in any process.
+// The lock is on the open folder itself, so it needs no file, and holds whatever path leads there.
+pub fn open_locked(path: Path) -> (Folder, Catalog) {
+  claim never uses files except [find_or_make, FileControl.flock, recover]
+  claim if fails Busy(_) { recover never called }
+
+  files = find_or_make(path)
+
+  // `files.lock` would use the clock and randomness, which Reach rules out.
+  match FileControl.flock(files.handle, :exclusive) {
+    :done => recover(path, files)
+    :failed(:busy) => fail Busy {}
+    :failed(reason) => fail io.error(path, reason)
+  }
+}
+
+fn find_or_make(path: Path) -> io.Folder {
+  claim never uses files except [files.read, file_details.make_folder, io.Folder.open_to_edit]
+
+  if not io.exists(path) {
+    file_details.make_folder(path, new_folder_mode, durable: false) catch e {
+      if e.reason is not :exists { fail e }  // Another driver may have just made it.
+    }
+  }
+
+  io.Folder.open_to_edit(path)
+}
+
+fn recover(path: Path, take files: io.Folder) -> (Folder, Catalog) {
   // Nothing is cut or deleted until every check has passed, or in a folder that's refused.
   claim before repair(_, _, _, _, _) { load returned _ }
   claim if fails Damage(_) { repair never called }
-  claim never uses files except [
-    files.read,
-    file_details.make_folder,
-    io.Folder.open_to_edit,
-    repair,
-  ]
+  claim never uses files except [files.read, repair]
 
   // Only a temporary file is deleted, or a segment that's no later than the next one.
   claim before io.Folder.remove(_, name, _) {
@@ -92,11 +125,6 @@ pub fn open(path: Path) -> (Folder, Catalog) {
     }
   }
 
-  if not io.exists(path) {
-    file_details.make_folder(path, new_folder_mode, durable: false)
-  }
-
-  files = io.Folder.open_to_edit(path)
   site = Site.of(path, files)
   names = files.list().filter(entry => entry.stat.kind is not :folder).map(entry => entry.name)
   (catalog, records) = load(files, names)

@@ -104,6 +104,17 @@ pub spec fn Index.upcoming(self, id: Str) -> Claim? {
 pub fn Index.open(path: Path) -> Index {
   workers.stop_all_in(path)
   (opened, catalog) = folder.open(path)
+  Index.of(opened, catalog)
+}
+
+// Opens the driver's one Index, which keeps other drivers out until it's closed or dropped. Fails
+// with `folder.Busy` if another has the folder.
+internal fn Index.open_locked(path: Path) -> Index {
+  (opened, catalog) = folder.open_locked(path)
+  Index.of(opened, catalog)
+}
+
+fn Index.of(take opened: Folder, take catalog: Catalog) -> Index {
   var free = Candidates()
   recount(edit free, catalog, catalog.layout.segments.keys())
   Index { folder: opened, catalog, free }

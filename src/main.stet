@@ -3,7 +3,7 @@ import io
 import system { Env }
 import unix { FileControl }
 import ./driver
-import ./folder { Damage }
+import ./folder { Busy, Damage }
 import ./index { Index }
 import ./workers
 
@@ -11,11 +11,10 @@ fn run(path: Path) {
   // What another driver could still change is never read, so it's never written back.
   claim before folder.load(files, _) { FileControl.flock(files.handle, :exclusive) returned :done }
 
-  workers.run_beside(() => {
-    var index = Index.open(path)
-    driver.serve(edit index)
-    index.close()
-  })
+  // The index outlives the workers, so none of them is still writing when the lock is released.
+  var index = Index.open_locked(path)
+  workers.run_beside(() => driver.serve(edit index))
+  index.close()
 }
 
 fn stop(exit_code: u8, message: Str) -> u8 {
@@ -30,6 +29,7 @@ fn main() -> u8 {
     return match e {
       Damage(damage) => stop(3, damage.message())
       io.Error(_) => stop(4, "storage")
+      Busy(_) => stop(5, "busy")
     }
   }
 

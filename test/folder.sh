@@ -66,6 +66,22 @@ mkfifo replies
 expect 0 'search moon' 'hits 2 a b' '' db
 expect 0 'search x' 'hits 2 p q' '' other
 
+# While one driver has the folder, another is turned away, by any path, and changes nothing.
+ln -sfn db link
+{
+  echo segments
+  read -r _
+  exec 3>&1 >&2
+  cp -r db found
+  for spelling in db db/ ./db db/. "$PWD/db" link link/; do
+    expect 5 'retract a\ncommit\n' '' 'busy' "$spelling"
+  done
+  diff -r db found
+  rm -r found
+} < replies | "$PROGRAM" db > replies
+[ ! -e found ]
+expect 0 'search moon' 'hits 2 a b' '' db
+
 # A journal that can't be renewed by a copy is mended in place, and keeps its records.
 cp other/journal records
 printf torn >> other/journal
