@@ -385,6 +385,20 @@ test "a worker writes while the driver waits, and the end of input drops its mer
   })
 }
 
+test "a merge whose file has been emptied is refused, and its claims are kept" with scenarios {
+  with_machine(() => {
+    process = start_command("db")
+    process.type_text("add a true x\ncommit\nadd b true x\ncommit\nmerge begin m\n")
+    expect becomes_true(1s, () => read_file("db/merge-m.tmp")?.contains("\nE ") == true)
+    write_file("db/merge-m.tmp", "")
+    process.type_text("merge end m\nsegments\n")
+    process.close_input()
+    expect process.wait_for_exit(1s) == 0
+    expect_session([("search x", "hits 2 a b")])
+    expect process.stdout().ends_with("merging m 1 2\nerror storage\nsegments 1:1/1 2:1/1\n")
+  })
+}
+
 // Compares the replies with the model's. `expand` gives the steps to take for each one that's
 // drawn.
 fn check_against_model(seed: u64, expand: fn(edit Rng, Step) -> List<Step>) {
