@@ -1,3 +1,4 @@
+import file_details
 import io
 import random
 import system { FakeDisk }
@@ -7,7 +8,7 @@ import ./layout { Layout }
 import ./model { Step }
 import ./query
 import ./random_steps { draw_step }
-import ./samples { claim_of, journal_of }
+import ./samples { claim_of, journal_of, segment_of }
 
 with Fs, Disk, FileInfo, FileControl = FakeDisk.new()
 
@@ -165,6 +166,80 @@ test "a merge whose worker can't write is dropped, and its inputs stay live" {
     Fs.free_bytes = 1000
     _ = index.begin_merge("m", [])
     expect index.end_merge("m").segment == 3
+  })
+}
+
+// Lets a worker write a merge's file, passes its bytes to `tamper`, and ends the merge. That has to
+// succeed if `tamper` says that the file is intact, and else leave everything as it was before.
+fn check_tampering(tamper: fn([u8]) -> Bool fails io.Error) {
+  var index = index_of("a b")
+  before = files_in("db")
+  workers.run_beside(() => {
+    _ = index.begin_merge("m", [])
+    _ = tasks.sleep(1s)
+  })
+
+  if not tamper(io.read("db/merge-m.tmp")) {
+    expect index.end_merge("m") fails MergeUnwritten {}
+    expect files_in("db") == before and index.hits("moon") == "ab"
+    expect index.begin_merge("m", []) == [1, 2]
+  }
+
+  expect index.end_merge("m") == Merged { segment: 3, claims: 2, purged: 0 }
+  expect Index.open("db").hits("moon") == "ab"
+}
+
+type Edit = flip(u8) | insert(u8) | delete | cut | append(u8) | keep_crc
+
+test "a merge ends only if every byte of its file is as it was written" (change: Edit, place: u8) {
+  check_tampering(written => {
+    var bytes = copy written
+    at = Int(place) % bytes.size
+    match change {
+      :flip(bits) => bytes[at] ^= bits
+      :insert(byte) => bytes.insert(at, byte)
+      :delete => _ = bytes.remove(at)
+      :cut => bytes.truncate(at)
+      :append(byte) => bytes.push(byte)
+      :keep_crc => {
+        polynomial: [u8; 5] = [0x41, 0x06, 0x71, 0xdb, 0x01]
+        start = min(at, bytes.size - polynomial.size)
+        for offset, bits in polynomial { bytes[start + offset] ^= bits }
+      }
+    }
+
+    io.save("db/merge-m.tmp", bytes)
+    bytes == written
+  })
+}
+
+test "a merge is dropped if its file has gone, or is a link or another sound segment" {
+  check_tampering(_ => {
+    io.rename("db/merge-m.tmp", "moved")
+    match each("gone", "link", "segment") {
+      "link" => file_details.make_symlink("../moved", "db/merge-m.tmp")
+      "segment" => io.save("db/merge-m.tmp", segment_of(1, ["a true noon", "b true noon"]).encode())
+      else => {}
+    }
+
+    false
+  })
+}
+
+test "a subfolder in place of a merge's file is neither installed nor deleted" {
+  workers.run_beside(() => {
+    var index = index_of("a b")
+    _ = index.begin_merge("m", [])
+    _ = tasks.sleep(1s)
+    io.remove("db/merge-m.tmp")
+    io.make_folders("db/merge-m.tmp")
+    if each(true, false) {
+      expect index.end_merge("m") fails MergeUnwritten {}
+    } else {
+      index.drop_merge("m")
+    }
+
+    expect io.list_names("db") == ["journal", "merge-m.tmp", "seg-1", "seg-2"]
   })
 }
 
