@@ -26,6 +26,7 @@ None.
 15. By rule 1, a withdrawn claim adds to no COUNT, and a word that only withdrawn claims hold is never
     suggested, even while a segment still stores it. So a merge never changes a suggestion.
 16. A second driver never undoes what the first acknowledged.
+17. A merge deletes its inputs only after its output file has been found intact.
 
 ## Other rules
 - A segment is well formed only if its `T` lines are exactly those that its texts give by its
@@ -42,6 +43,8 @@ None.
 - A listed segment number above 2^63-1 is well formed and not live, so it gives `unknown`.
 - A `merge end` that gets `error full` leaves the merge open. That check comes before the wait for
   the worker, and an empty output needs no number.
+- A merge's file that can't be read back at `merge end`, or has given way to a link or a subfolder,
+  isn't intact. So that's `error storage` too, and doesn't stop the driver.
 - `merge drop` and the end of input delete the merge's temporary file.
 - A subfolder is never deleted, even if it has a segment's or a temporary file's name. A write that
   needs that name fails with `storage`.

@@ -143,9 +143,10 @@ replies. R1 to R19 and P1 to P7 are SPEC.md's rules and promises.
 - `merge begin` succeeds exactly when R8 says, and open merges never share a segment.
 - A merge is planned to purge just the documents that were withdrawn when it began, and building
   that plan keeps all the others unchanged.
-- The worker that carries out the plan is only tested. Its output in memory is checked as below, but
-  the file that it writes isn't read back before the inputs are deleted. When `merge end` succeeds,
-  and the numbers in its reply, are only tested too.
+- A merge that has an output is recorded, and its inputs are deleted, only after its file has been
+  read back and has matched, in every byte, what the worker reports having written.
+- The worker that carries out the plan is only tested, though its output in memory is checked as
+  below. When `merge end` succeeds, and the numbers in its reply, are only tested too.
 
 **Saving and reopening** (src/folder.stet, journal.stet, catalog.stet)
 - Each commit's and merge's record, and each checkpoint, is a true account of the state in memory.

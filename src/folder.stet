@@ -14,6 +14,7 @@ import ./layout { Counters }
 import ./segment { Segment }
 
 const new_folder_mode = 0x1ff  // less the umask
+const piece_size = 65_536      // how much of a merge's file is read back at a time
 
 // Why a folder can't be opened. No file has been changed.
 pub type Damage = missing_journal | damaged_journal | missing_segment(Int) | damaged_segment(Int)
@@ -240,9 +241,46 @@ pub fn MergeFile.is_in(self, path: Path) -> Bool {
 
 pub fn MergeFile.write(self, contents: [u8]) { write_flushed(@site.open(), @name, contents) }
 
-pub fn Folder.discard(self, written: MergeFile) { @files.remove(written.name, durable: false) }
+// Says whether the file reads back as just these bytes. A link, or one that can't be read, doesn't.
+pub fn Folder.is_intact(self, written: MergeFile, contents: [u8]) -> Bool uses files.read {
+  claim every found: List<u8> {
+    if result and io.holds(@files.name_of(written.name), found) { found == contents }
+  }
 
-// Puts a merge's output, which has been written, in place of its inputs (R9).
+  has_contents(@files.open(written.name), contents) catch io.Error(_) { false }
+}
+
+fn has_contents(file: io.File, contents: [u8]) -> Bool {
+  claim every found: List<u8> {
+    if succeeds and result and io.holds(file.name, found) { found == contents }
+  }
+
+  if file.size() != contents.size { return false }
+  var at = 0
+  while at < contents.size {
+    invariant 0 <= at <= contents.size
+    invariant every found: List<u8> {
+      if io.holds(file.name, found) {
+        found.size == contents.size and every i in 0..at { found[i] == contents[i] }
+      }
+    }
+
+    piece = contents[at..].first_items(piece_size)
+    found = file.read_exact(at, piece.size) else return false
+    if found != piece { return false }
+    at += piece.size
+  }
+
+  true
+}
+
+pub fn Folder.discard(self, written: MergeFile) {
+  if @files.stat(written.name)?.kind is not some(:folder) {
+    @files.remove(written.name, durable: false)
+  }
+}
+
+// Puts a merge's output, which has been found intact, in place of its inputs (R9).
 pub fn Folder.end_merge(edit self, written: MergeFile, record: journal.Merge) {
   claim before append(_, _) { record.output is none or Folder.rename_flushed returned _ }
   claim before append(_, appended) { appended is :merge(merge) and merge == record }

@@ -155,6 +155,23 @@ test "a merge's inputs are deleted only once its record is flushed" {
   }
 }
 
+test "a merge's file is compared to its end, and isn't intact if it can't be read" {
+  (folder, _) = open("db")
+  file = folder.merge_file("m")
+  contents = List.filled_by(2 * piece_size + each(0, 1), at => u8(at % 251))
+  file.write(contents)
+  expect folder.is_intact(file, contents)
+
+  Disk.read_at.answer_next(:failed(:other))
+  expect not folder.is_intact(file, contents)
+  for at in [0, piece_size - 1, piece_size, contents.size - 1] {
+    var changed = copy contents
+    changed[at] ^= 1
+    put("merge-m.tmp", changed)
+    expect not folder.is_intact(file, contents)
+  }
+}
+
 test "a record that was neither flushed nor cut off is safe once the folder has been reopened" {
   var (folder, catalog) = open("db")
   plan = catalog.plan_commit([claim_of("a true x")], [])

@@ -14,7 +14,7 @@ import ./search
 import ./segment { Document }
 import ./suggestions { Suggestion }
 import ./words
-import ./workers { Job, Ticket }
+import ./workers { Job, Output, Ticket }
 
 pub table Refusal | word: Str {
   exists          | "exists"
@@ -25,7 +25,8 @@ pub table Refusal | word: Str {
   full            | "full"
 }
 
-// A merge's worker couldn't write. The merge has been dropped, and its inputs are still live.
+// A merge's worker couldn't write, or its file isn't as it wrote it. The merge has been dropped,
+// and its inputs are still live.
 pub data MergeUnwritten {}
 
 pub data Merged { segment: Int?, claims: Size, purged: Size }
@@ -343,6 +344,16 @@ fn Index.smallest_free_segments(self) -> List<Int> {
 
 // Waits for the merge's worker, and puts its output in place of its inputs (R9).
 pub fn Index.end_merge(edit self, name: Name) -> Merged {
+  // The inputs are given up only once the worker's bytes have been found in the file that replaces
+  // them.
+  claim before Folder.end_merge(_, installed, appended) {
+    appended.output is none
+      or (last workers.finish returned some(built)
+        and last Folder.is_intact(_, checked, expected) returned true
+        and identical(checked, installed)
+        and expected == built.contents.bytes)
+  }
+
   claim Folder.end_merge.calls.size <= 1
   claim if succeeds {
     last Folder.end_merge(_, _, appended) returned _
@@ -357,10 +368,16 @@ pub fn Index.end_merge(edit self, name: Name) -> Merged {
   record =
     @catalog.merge_record((@merges.get(name) else fail Refusal.unknown).plan) else fail Refusal.full
   merge = @remove_merge(name)
-  output = workers.finish(merge.ticket) else fail MergeUnwritten {}
+  Output { segment: output, contents } = workers.finish(merge.ticket) else fail MergeUnwritten {}
   if not @catalog.fits(record, output.value) { panic("a merge's inputs are as it found them") }
 
-  @folder.end_merge(@folder.merge_file(name), record)
+  file = @folder.merge_file(name)
+  if record.output is not none and not @folder.is_intact(file, contents.value) {
+    @folder.discard(file)
+    fail MergeUnwritten {}
+  }
+
+  @folder.end_merge(file, record)
   @catalog.apply_merge(record, output)
   recount(edit @free, @catalog, record.inputs)
   if record.output is some(number) { recount(edit @free, @catalog, [number]) }

@@ -14,8 +14,11 @@ pub data Job { plan: MergePlan, file: MergeFile }
 // Stands for a job that has been started. It's woken when the job is to stop, and when it ends.
 pub type Ticket = tasks.Notify
 
+// `contents` is what the worker wrote, which is kept so that the file can be checked against it.
+pub data Output { segment: Frozen<Segment>, contents: Frozen<Text> }
+
 // A job that has failed or was stopped has left no file, and nor has one whose output is empty.
-type Outcome = built(Frozen<Segment>) | failed
+type Outcome = built(Output) | failed
 
 type Stage = queued(Job) | running | stopping | ended(Outcome)
 
@@ -109,7 +112,7 @@ pub fn start(take job: Job) -> Ticket {
 }
 
 // Waits for the job, and returns its output, or none if that couldn't be written.
-pub fn finish(ticket: Ticket) -> Frozen<Segment>? {
+pub fn finish(ticket: Ticket) -> Output? {
   if Jobs.claim_job(ticket) is some(job) { run(ticket, job) }
 
   // A cancel can't cut this short, or the job might write its file after its name had been freed.
@@ -122,7 +125,7 @@ pub fn finish(ticket: Ticket) -> Frozen<Segment>? {
 }
 
 // Like `finish`, but stops the job if it hasn't begun to write.
-pub fn stop(ticket: Ticket) -> Frozen<Segment>? {
+pub fn stop(ticket: Ticket) -> Output? {
   Jobs.ask_to_stop(ticket)
   finish(ticket)
 }
@@ -140,17 +143,17 @@ fn build_and_write(ticket: Ticket, job: Job) -> Outcome {
   plan = job.plan
   built = tasks.cancel_when(
     () => cores.compute(() => {
-      output = plan.build()
-      (Frozen.of(output.encode()), Frozen.of(output))
+      segment = plan.build()
+      Output { contents: Frozen.of(segment.encode()), segment: Frozen.of(segment) }
     }),
     () => {
       _ = ticket.wait_until(forever, () => Jobs.is_stopping(ticket))
     },
   )
 
-  (contents, output) = built else return :failed
+  output = built else return :failed
   if not plan.is_output_empty() {
-    job.file.write(contents.value) catch io.Error(_) { return :failed }
+    job.file.write(output.contents.value) catch io.Error(_) { return :failed }
   }
 
   :built(output)
