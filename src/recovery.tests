@@ -261,3 +261,36 @@ test "a subfolder, or a name that's only like a segment's, is no sign of damage"
     expect files() == before
   })
 }
+
+test "the given examples of a last record whose LF has been changed" with scenarios {
+  (journal, live) = each(
+    ("38592b92 C 1 1 1 -\nb9627df4 C 2 - 0 1*", 1),
+    ("38592b92 C 1 1 1 -\t", 1),
+    ("38592b92 C 1 1 1 -\n313d7d59 M 2 1 - ", 2),
+    ("b3cbbd3b S 1 2 2 1 -\nb9627df4 C 2 - 0 17", 1),
+  )
+  with_machine(() => {
+    write_file("db/journal", journal)
+    write_segment(live, 1, [moon])
+    for _ in 0..2 { expect_stop("damaged journal") }
+    write_file("db/seg-{live}", "damaged too")
+    expect_stop("damaged journal")
+  })
+}
+
+test "the given examples of a last record that has a zero or nothing for its LF" with scenarios {
+  with_machine(() => {
+    write_file("db/journal", "38592b92 C 1 1 1 -\nb9627df4 C 2 - 0 1{each("\u{0}", "")}")
+    write_segment(1, 1, [moon])
+    expect_replies(
+      "show a\nsegments\nadd b true Tax cuts\ncommit\n"
+        + "merge begin m\nretract a\ncommit\nmerge end m\n",
+      "claim {moon}\nsegments 1:1/1\npending\ncommitted 2\n"
+        + "merging m 1 2\npending\ncommitted 3\nmerged 3 claims 2 purged 0\n",
+    )
+    expect_replies(
+      "search moon OR tax\nretract b\ncommit\nmerge begin m 3\nmerge end m\nsegments\n",
+      "hits 1 b\npending\ncommitted 4\nmerging m 3\nmerged - claims 0 purged 2\nsegments\n",
+    )
+  })
+}
