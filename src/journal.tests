@@ -72,6 +72,54 @@ test "a wrong CRC is damage, even in the last record" {
   }
 }
 
+test "any change of one byte is damage, but for a zero in place of the last LF" {
+  sound =
+    each(sample(), journal_of(["C 1 1 1 -"]), journal_of(["S 7 20 5 2,4 11", "C 8 - 0 12,13"]))
+  for at, was in sound.bytes {
+    for byte in 0..256 {
+      if byte == was or (byte == 0 and at == sound.size - 1) { continue }
+      var journal = copy sound.bytes
+      journal[at] = u8(byte)
+      expect replay(journal) fails Damaged {}
+    }
+  }
+}
+
+// Cuts the record at each byte, as a kill can, and adds the zeros that a power cut can.
+fn check_tearing(line: Str) {
+  for size in 0..line.size {
+    for zeros in [0, 1, line.size - size] {
+      torn = concat([sample(), line.bytes[..size], List.filled(zeros, u8(0))])
+      expect replay(torn) == replay(sample())
+    }
+  }
+}
+
+test "a record that's torn anywhere is ignored" (
+  number: Positive,
+  segment: Positive?,
+  numbers: Set<Positive>,
+) {
+  listed = numbers.map(n => Int(n))
+  count = if segment is none { 0 } else { Int(number) }
+  check_tearing(Record.commit(Commit { number, segment, count, dead: listed }).line())
+  check_tearing(Record.merge(Merge { output: segment, inputs: [number], purged: listed }).line())
+}
+
+test "a record without its LF is torn, even if it has the same CRC without its last digit" {
+  expect checksum("C 4 - 0 10036747250200000") == checksum("C 4 - 0 1003674725020000")
+  check_tearing(journal_of(["C 4 - 0 10036747250200000"]))
+}
+
+test "bytes are still torn if they're a record and two more, or have a wrong CRC or form" {
+  torn = each(
+    journal_of(["C 4 - 0 3"]).replace("\n", "**"),
+    journal_of([each("X 4", "C 4 - 0 03", "C 4 - 1 -", "C 4 4 0 -")]).replace("\n", "*"),
+    "1234abcd C 4 - 0 3*",
+  )
+  expect replay(sample() + torn) == replay(sample())
+}
+
 test "a record that has the wrong form is damage" {
   payload = each(
     "",
