@@ -1,7 +1,11 @@
 # Notes
 
 ## Open questions about the spec
-None.
+- **R16's changed LF can clash with "a folder that a kill left still opens".** About one torn record
+  in 2^32 has, by chance, the right CRC for all but its last byte, as if `C 2 - 0 1,5` were cut to
+  `C 2 - 0 1,` and had the CRC of `C 2 - 0 1`. Those are the very bytes of an acknowledged retraction
+  whose LF has been changed, so rule 1 wins: it's `damaged journal`, and no file is changed. Is that
+  acceptable? A record that lacks only its LF is always torn, even with such a match.
 
 ## What must always hold
 1. A claim that I withdrew is never shown again, whatever merges were open and whenever the process
@@ -13,7 +17,8 @@ None.
 5. A folder that breaks R16 is refused, and a folder that's refused is left exactly as it was found.
 6. A refused operation changes nothing.
 7. A folder that a kill or a power cut left still opens, with everything that was acknowledged. The
-   exceptions are README.md's limits on power cuts, such as a last record that holds zero bytes.
+   exceptions are README.md's limits on power cuts, such as a last record that holds zero bytes, and
+   the open question above.
 8. Opening never deletes a segment numbered above the next segment number.
 9. Every folder that opened before format 2 still opens with the same claims, and a changed byte in
    a live segment of either format is refused.

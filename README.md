@@ -80,6 +80,8 @@ first, each with the number of claims that hold it, so `suggest new vacc` might 
   But a journal that has lost only its last records, with no such segment to show it, can't be told
   from a kill, so it still opens. Those commits are undone, a claim that they withdrew comes back,
   and a segment with the next number is deleted. That includes an emptied journal beside only `seg-1`.
+- **A changed byte in the journal is refused,** even if it's the last LF. The exception is a zero in
+  place of that LF, which a power cut can leave too, so that record is dropped as torn.
 - **A power cut can leave a folder that's refused.** If the journal's last record spans two sectors,
   the disk may keep the second, with the LF, and leave zero bytes for the first. That's
   `damaged journal`, and no file is changed, since the record could be an acknowledged retraction.
@@ -185,6 +187,8 @@ replies. R1 to R19 and P1 to P7 are SPEC.md's rules and promises.
   need `--for`. test/kill.py also kills the real program.
 - **P7.** Each byte of a sample segment, in each format, is changed in turn. Opening fails and
   changes no file.
+- Each byte of some sample journals is given every other value, and that's damage, but for a zero
+  in place of the last LF. Generated records that are torn at any byte are ignored.
 - A random session's checkpoint is refused wherever it's cut after its `S`. Each of a session's
   earlier journals, put beside its last segments, is refused or opens just as R16 says.
 - Generated records and segments read back as they were written, and after each step of a random

@@ -127,8 +127,24 @@ pub fn replay(journal: [u8]) -> Replay {
 
   // A checkpoint is renamed into place whole, so no kill can tear it.
   if state.size == 0 and journal.get(kind_at) == 'S' { fail Damaged {} }
+  if has_changed_lf(journal[state.size..]) { fail Damaged {} }
   state
 }
+
+// Says whether the bytes are a record with another byte for its LF. A kill can leave out the LF,
+// and a power cut can leave a zero for it, so those records are only torn.
+fn has_changed_lf(tail: [u8]) -> Bool {
+  last = tail.last() else return false
+  last != 0 and is_record(tail[..tail.size - 1]) and not is_record(tail)
+}
+
+// Says whether the line has a right CRC and form, whatever records come before it.
+fn is_record(line: [u8]) -> Bool {
+  record = parse_line(line) catch Damaged(_) { return false }
+  if record is :commit(commit) { commit.is_well_formed() } else { true }
+}
+
+fn Commit.is_well_formed(self) -> Bool { (@segment is none) == (@count == 0) }
 
 fn Replay.of(snapshot: Snapshot) -> Replay {
   claim every state: Layout {
@@ -148,7 +164,7 @@ fn Replay.apply_commit(edit self, commit: Commit) {
   }
 
   if @used.commit.checked_add(1) != commit.number { fail Damaged {} }
-  if (commit.segment is none) != (commit.count == 0) { fail Damaged {} }
+  if not commit.is_well_formed() { fail Damaged {} }
 
   @used.commit += 1
   @used.document = @used.document.checked_add(commit.count) else fail Damaged {}
