@@ -392,6 +392,22 @@ test "opening a folder leaves another's merges alone" {
   })
 }
 
+test "five merges all end, though another folder is opened and closed beside them" {
+  simulate(only: [:slow], () => workers.run_beside(() => {
+    var index = index_of("a b c d e")
+    for number in 1..=5 { _ = index.begin_merge("m{number}", [number]) }
+    workers.run_beside(() => Index.open("other").close())
+    for number in 1..=5 { expect index.end_merge("m{number}").claims == 1 }
+    index.close()
+  }))
+}
+
+test "a merge ends after its workers have stopped" {
+  var index = index_of("a b")
+  workers.run_beside(() => { _ = index.begin_merge("m", []) })
+  expect index.end_merge("m") == Merged { segment: 3, claims: 2, purged: 0 }
+}
+
 // Returns why the folder is refused, which has to leave it as it was, or none if it opens.
 fn refusal_of(path: Path) -> Damage? {
   before = files_in(path)
