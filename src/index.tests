@@ -1,6 +1,7 @@
 import file_details
 import io
 import random
+import sim
 import system { FakeDisk }
 import tasks
 import ./folder { Damage }
@@ -118,8 +119,8 @@ test "the last numbers can be used, and then a commit is refused and stays pendi
 }
 
 // Has a segment for each ID, in order.
-fn index_of(ids: Str) -> Index {
-  var index = Index.open("db")
+fn index_of(ids: Str, path: Path = "db") -> Index {
+  var index = Index.open(path)
   for id in ids.words() {
     index.add(claim_of("{id} true moon"))
     _ = index.commit()
@@ -406,6 +407,55 @@ test "a merge ends after its workers have stopped" {
   var index = index_of("a b")
   workers.run_beside(() => { _ = index.begin_merge("m", []) })
   expect index.end_merge("m") == Merged { segment: 3, claims: 2, purged: 0 }
+}
+
+// Begins, ends and drops merges of one segment each, and leaves some open. Between those steps,
+// workers come and go: they're nested, and stop at their body's end or at a time limit.
+fn churn_merges(edit index: Index, edit rng: random.Rng, depth: Size) {
+  for _ in 0..rng.below(12) {
+    name = "m{rng.below(6)}"
+    match rng.below(6) {
+      0 if depth > 0 => workers.run_beside(() => churn_merges(edit index, edit rng, depth - 1))
+      1 => _ = tasks.within(1ms * rng.below(5), () => workers.run_beside(() => {
+        _ = tasks.sleep(forever)
+      }))
+      2 if index.merges.has(name) => index.drop_merge(name)
+      _ if index.merges.has(name) => { expect index.end_merge(name).claims == 1 }
+      else => {
+        free = index.segments().map(each => each.number).filter(number => index.free.has(number))
+        _ = index.begin_merge(name, [free[0]])
+      }
+    }
+  }
+}
+
+test "on a sound disk, every merge that isn't dropped ends, whichever workers come and go" (
+  seed: u64,
+) {
+  set_time_limit(120s)
+  simulate(only: [:slow], () => tasks.each_index(3, at => {
+    path: Path = "db{at}"
+    var rng = random.new(seed +% u64(at)), index = index_of("a b c d e f", path)
+    workers.run_beside(() => churn_merges(edit index, edit rng, 2))
+    for name in index.merges.keys() { expect index.end_merge(name).claims == 1 }
+    expect io.list_names(path).all(name => not name.ends_with(".tmp"))
+    expect Index.open(path).hits("moon") == "abcdef"
+  }))
+}
+
+test "a merge ends though a panic has stopped the worker that had it" {
+  sim.allow_panics(1)
+  delay = each(0ms, 1ms, 3ms, 1s)
+  var index = index_of("a b")
+  _ = index.begin_merge("m", [])
+  simulate(only: [:slow], () => {
+    expect tasks.isolated(() => workers.run_beside(() => {
+      _ = tasks.sleep(delay)
+      panic("a bug beside another index")
+    })) fails tasks.StopReport { .. }
+
+    expect index.end_merge("m") == Merged { segment: 3, claims: 2, purged: 0 }
+  })
 }
 
 // Returns why the folder is refused, which has to leave it as it was, or none if it opens.
