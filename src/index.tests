@@ -227,6 +227,15 @@ test "a merge is dropped if its file has gone, or is a link or another sound seg
   })
 }
 
+test "a merge's file goes even if it was there before the worker could write it" {
+  var index = index_of("a b")
+  before = files_in("db")
+  _ = index.begin_merge("m", [])
+  io.save("db/merge-m.tmp", "")
+  expect index.end_merge("m") fails MergeUnwritten {}
+  expect files_in("db") == before
+}
+
 test "a subfolder in place of a merge's file is neither installed nor deleted" {
   workers.run_beside(() => {
     var index = index_of("a b")
