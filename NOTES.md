@@ -32,6 +32,8 @@
     suggested, even while a segment still stores it. So a merge never changes a suggestion.
 16. A second driver never undoes what the first acknowledged.
 17. A merge deletes its inputs only after its output file has been found intact.
+18. On a sound disk, a merge that wasn't dropped ends properly, whether other indexes are nested or
+    run side by side, and even if its background workers have stopped.
 
 ## Other rules
 - A segment is well formed only if its `T` lines are exactly those that its texts give by its
@@ -51,6 +53,7 @@
 - A merge's file that can't be read back at `merge end`, or has given way to a link or a subfolder,
   isn't intact. So that's `error storage` too, and doesn't stop the driver.
 - `merge drop` and the end of input delete the merge's temporary file.
+- A worker that finds a file under its name can't write. That file is deleted too.
 - A subfolder is never deleted, even if it has a segment's or a temporary file's name. A write that
   needs that name fails with `storage`.
 - FOLDER may be a link, but no link inside it is followed. A link named `seg-S` that isn't live
@@ -60,6 +63,8 @@
 - The driver's lock is an exclusive `flock` on FOLDER itself. On a disk that can't give one, the
   driver stops with `storage`. The library neither takes the lock nor heeds it.
 - In the library, opening a folder drops the open merges of any earlier Index on it.
+- In the library, all indexes share the workers. `run_beside` doesn't wait for a merge that's being
+  built, which is begun again later, but it does wait for one that's being written, on any folder.
 - Failing to delete a file, to read standard input or to write a reply is `storage`, exit 4.
 - A CR is no line end: it belongs to the last field. The line limit doesn't count the LF.
 - Any one argument is FOLDER, even one that begins with a hyphen.

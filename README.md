@@ -41,7 +41,8 @@ The engine is the library in src/index.stet, with a method for each operation bu
     }
 
 An Index can't be copied, and a folder has one at a time. After opening a folder again, do nothing
-with its earlier Index but close it.
+with its earlier Index but close it. Indexes on other folders may be nested or run side by side, with
+one `run_beside` or several. A merge that's still open when its workers stop can be ended later.
 
 The index is held in memory. A million claims of 20 words took about 6 s to add, 5 s to open and
 700 MB to hold. Merging them all took 6 s and 1.7 GB.
@@ -195,5 +196,7 @@ replies. R1 to R19 and P1 to P7 are SPEC.md's rules and promises.
   session, opening the folder gives the state that's in memory.
 - An index keeps to its own folder if that's moved, and an earlier index's workers don't touch a
   folder that has been opened again.
+- On a sound disk, every merge that isn't dropped ends, while three indexes run side by side and
+  workers start and stop at random. It also ends if a panic has stopped its worker.
 - A small commit or merge costs about as much in a large index as in a small one (test/growth.py).
 - Reading operations and queries, writing replies, the order of refusals, and the limits.

@@ -239,7 +239,19 @@ pub fn MergeFile.is_in(self, path: Path) -> Bool {
   io.stat(path) is some(folder) and folder.is_same_file(@site.identity)
 }
 
-pub fn MergeFile.write(self, contents: [u8]) { write_flushed(@site.open(), @name, contents) }
+// A write that doesn't finish leaves no file, even if a panic stops it, so the name can be reused.
+pub fn MergeFile.write(self, contents: [u8]) {
+  unfinished = Unfinished { file: self }
+  write_flushed(@site.open(), @name, contents)
+  unfinished.cancel_cleanup()
+}
+
+unique type Unfinished { file: MergeFile } cleanup try_to_remove(file)
+
+// The next opening deletes what this can't.
+fn try_to_remove(file: MergeFile) {
+  remove_unless_folder(file.site.open(), file.name) catch _ {}
+}
 
 // Says whether the file reads back as just these bytes. A link, or one that can't be read, doesn't.
 pub fn Folder.is_intact(self, written: MergeFile, contents: [u8]) -> Bool uses files.read {
@@ -274,10 +286,10 @@ fn has_contents(file: io.File, contents: [u8]) -> Bool {
   true
 }
 
-pub fn Folder.discard(self, written: MergeFile) {
-  if @files.stat(written.name)?.kind is not some(:folder) {
-    @files.remove(written.name, durable: false)
-  }
+pub fn Folder.discard(self, written: MergeFile) { remove_unless_folder(@files, written.name) }
+
+fn remove_unless_folder(files: io.Folder, name: Str) {
+  if files.stat(name)?.kind is not some(:folder) { files.remove(name, durable: false) }
 }
 
 // Puts a merge's output, which has been found intact, in place of its inputs (R9).
