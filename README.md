@@ -198,5 +198,7 @@ replies. R1 to R19 and P1 to P7 are SPEC.md's rules and promises.
   folder that has been opened again.
 - On a sound disk, every merge that isn't dropped ends, while three indexes run side by side and
   workers start and stop at random. It also ends if a panic has stopped its worker.
+- Whichever flush fails, standard error has only `storage`, or nothing if the driver goes on
+  (test/flush.py, which needs `strace`). A development build also logs the disk calls that failed.
 - A small commit or merge costs about as much in a large index as in a small one (test/growth.py).
 - Reading operations and queries, writing replies, the order of refusals, and the limits.

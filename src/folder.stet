@@ -169,15 +169,20 @@ fn repair(path: Path, files: io.Folder, names: [Text], catalog: Catalog, records
   io.sync_parent(path)
   if not records.is_empty() { renew_journal(files, records) }
   file = files.open_to_write("journal")
-  if file.size() > records.size { file.resize(records.size) }
-  file.sync()
+  {
+    if file.size() > records.size { file.resize(records.size) }
+    file.sync()
+  } catch e {
+    close_quietly(file)
+    fail e
+  }
 
   live = Set.of(catalog.layout.segments.keys().map(segment_name))
   for name in names {
     if is_segment_name(name) and not live.has(name) { files.remove(name, durable: false) }
   }
 
-  files.sync()
+  flush_names(files)
 }
 
 // Replaces the journal by a copy. A record whose flush failed, and that wasn't cut off, still reads
@@ -342,11 +347,37 @@ fn Folder.begin_change(edit self) {
 
 // The folder is flushed, so that no record can outlast the name of the segment that it refers to.
 fn Folder.rename_flushed(self, from: Str, to: Str) {
-  claim before io.Folder.sync(_, _) { io.Folder.rename returned _ }
-  claim if succeeds { io.Folder.sync returned _ }
+  claim before io.File.sync(_) { io.Folder.rename returned _ }
+  claim if succeeds { are_names_flushed() }
 
   @files.rename(from, to, durable: false)
-  @files.sync()
+  flush_names(@files)
+}
+
+// Like `files.sync`, but through a second handle, which can be closed without giving up the lock.
+fn flush_names(files: io.Folder) {
+  claim if succeeds { are_names_flushed() }
+
+  again = match FileControl.reopen(files.handle) {
+    :ok(handle) => io.File.of(handle, files.name)
+    :failed(reason) => fail files.error("", reason)
+  }
+
+  again.sync() catch e {
+    close_quietly(again)
+    if e.reason is not :invalid { fail e }
+  }
+}
+
+// `:invalid` is the answer of a disk that has no way to flush a folder.
+spec fn are_names_flushed() -> Bool {
+  io.File.sync returned _ or io.File.sync failed io.Error { reason: :invalid, .. }
+}
+
+// A handle whose flush has failed also fails to close. If it were just dropped, the runtime would
+// say so on standard error, where the driver may print only its one line.
+fn close_quietly(take file: io.File) {
+  file.close() catch _ {}
 }
 
 // The new file gets the permissions of `replacing`.
@@ -360,6 +391,8 @@ fn write_flushed(files: io.Folder, name: Str, contents: [u8], replacing: Str? = 
     file.add(contents)
     file.sync()
   } catch e {
+    close_quietly(file)
+
     // The first failure is the one to report, and the next opening deletes what this can't.
     files.remove(name, durable: false) catch _ {}
     fail e
@@ -379,6 +412,7 @@ fn append(files: io.Folder, record: journal.Record) {
   } catch e {
     // The record is cut off if possible. `resize` would refuse, after a failed flush.
     _ = Disk.truncate_and_reopen(file.handle, end)
+    close_quietly(file)
     fail e
   }
 }

@@ -218,6 +218,13 @@ test "a power cut after a failed flush and a reopening leaves no segment beyond 
   expect acknowledged.all(id => reopened.has(id))
 }
 
+test "a disk that can't flush a folder can still be used" {
+  Disk.can_sync_folders = false
+  var (folder, catalog) = open("db")
+  commit_claim(edit folder, edit catalog, "a")
+  expect open("db").1.has("a")
+}
+
 test "a folder can be opened on a full disk" {
   put("journal", journal_of(["C 1 1 1 -"]) + "torn")
   put_segment(1, 1, ["a true x"])

@@ -5,6 +5,7 @@ The simulated disk can't show this, since the runtime's own warnings aren't prin
 """
 import itertools
 import os
+import re
 import shutil
 import subprocess
 import sys
@@ -17,12 +18,23 @@ if not shutil.which("strace") or subprocess.run(["strace", "-o", "trace", "true"
     sys.exit(0)
 
 
+def run_injected(path, injection, operations):
+    strace = ["strace", "-f", "-o", "trace", "-P", os.path.realpath(path), "-e", f"inject={injection}"]
+    return subprocess.run(strace + [PROGRAM, "db"], input=operations, capture_output=True, text=True)
+
+
+# A development build, which scripts get without --thorough, logs each kind of disk call that has
+# failed. It's known by doing so for a write. From any other build, no line is let off.
+MERGE = "add a true x\ncommit\nmerge begin m 1\nmerge end m\nsegments\n"
+DEVELOPMENT_LOG = re.compile(r"^Disk\.\w+ failed: .*\n", re.MULTILINE)
+IS_DEVELOPMENT = DEVELOPMENT_LOG.match(run_injected("db/merge-m.tmp", "pwrite64:error=EIO", MERGE).stderr)
+shutil.rmtree("db")
+
+
 def run_failing(path, fault, operations):
     """Runs the driver on db, with that fault in the flushes of that file or folder."""
-    strace = ["strace", "-f", "-o", "trace", "-P", os.path.realpath(path)]
-    strace += ["-e", f"inject=fsync,fdatasync:{fault}"]
-    run = subprocess.run(strace + [PROGRAM, "db"], input=operations, capture_output=True, text=True)
-    return run.returncode, run.stdout, run.stderr
+    run = run_injected(path, f"fsync,fdatasync:{fault}", operations)
+    return run.returncode, run.stdout, DEVELOPMENT_LOG.sub("", run.stderr) if IS_DEVELOPMENT else run.stderr
 
 
 ended = run_failing("db/commit.tmp", "error=EIO", "add a true x\ncommit\n")
@@ -66,7 +78,7 @@ for path in [".", "db", "db/journal", "db/journal.tmp", "db/commit.tmp"]:
 # Neither a worker's flush stops the driver, nor a lack of room for opening's copy of the journal.
 for error in ["EIO", "ENOSPC", "EDQUOT"]:
     start_afresh(is_used=True)
-    ended = run_failing("db/merge-m.tmp", f"error={error}", "add a true x\ncommit\nmerge begin m 1\nmerge end m\nsegments\n")
+    ended = run_failing("db/merge-m.tmp", f"error={error}", MERGE)
     if ended != (0, "pending\ncommitted 1\nmerging m 1\nerror storage\nsegments 1:1/1\n", ""):
         wrong.append(("db/merge-m.tmp", error, ended))
     assert sorted(os.listdir("db")) == ["journal", "seg-1"]
