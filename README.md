@@ -45,13 +45,18 @@ with its earlier Index but close it. Indexes on other folders may be nested or r
 one `run_beside` or several. A merge that's still open when its workers stop can be ended later.
 
 The index is held in memory. A million claims of 20 words took about 6 s to add, 5 s to open and
-700 MB to hold. Merging them all took 6 s and 1.7 GB.
+700 MB to hold. Merging them all took 6 s and 1.7 GB. **Running out of memory ends the driver,** even
+in a merge, as a kill would. The folder still opens, with all that was acknowledged.
 
 ## How words are read
-Case, accents, curly quotes and invisible characters don't hide a word, so `election` finds
+Case, accents, curly quotes and soft hyphens don't hide a word, so `election` finds
 `“L’Élection”`. `words TEXT` shows how a text is read. `vaccin*` matches any word that begins with
 `vaccin`, even in a phrase or beside `NEAR`, and a phrase may be in “curly quotes”.
 - **Accents no longer tell words apart.** `résumé` and `resume` are the same word.
+- **Zero-width spaces join words.** With only U+200B between them, `vaccines` and `cause` are the one
+  word `vaccinescause`, which `cause` doesn't find.
+- **Styled letters aren't folded.** `vaccines` doesn't find `𝐯𝐚𝐜𝐜𝐢𝐧𝐞𝐬`, and `covid` doesn't find
+  `ｃｏｖｉｄ`.
 - **Chinese and the like are split only at separators.** `疫苗安全` is one word, which `疫苗*` finds
   and `安全` doesn't.
 - **The tables are Unicode 17.0's,** and stored segments depend on them. The build stops if the
@@ -60,6 +65,13 @@ Case, accents, curly quotes and invisible characters don't hide a word, so `elec
 - **Older folders open as they are,** and are searched by the new rules at once. A `segment 1` file
   that isn't plain ASCII takes about twice as long to open as it did, since it's indexed by both
   rules. Merging it, even alone, writes `segment 2`, which the older program can't open.
+
+## Limits of queries
+None of these gives an error.
+- **Only a plain space sets off an operator** from a word. With a no-break space or a tab after `OR`,
+  `tax OR moon` asks for `tax` and the phrase `"or moon"`.
+- **`-` doesn't negate.** `tax -cuts` means `tax cuts`. Write `tax NOT cuts`.
+- **`NOT $ cuts` means `NOT cuts`.** A run without words is skipped, so its `NOT` goes to what follows.
 
 ## Suggesting words
 `suggest TEXT` completes TEXT's last word, for a search box. It lists up to ten words, commonest
@@ -75,6 +87,9 @@ first, each with the number of claims that hold it, so `suggest new vacc` might 
   in 30,000 to 300,000 segments, two or three letters took 40 to 300 ms.
 
 ## Looking after a folder
+- **FOLDER must be writable,** even to search it. A read-only one stops the driver with `storage`.
+- **FOLDER must be the index's own.** Opening takes any file with one of the index's names for its
+  own, so it may empty a note named `journal`, and deletes `merge-notes.tmp`.
 - **Restore a backup whole, into an empty folder.** Don't mix files from different times.
 - **A short journal isn't always noticed.** Opening stops with `damaged journal`, and changes no
   file, if the journal is a torn checkpoint or a segment is numbered above the journal's next one.
@@ -102,7 +117,7 @@ first, each with the number of claims that hold it, so `suggest new vacc` might 
 ## What's proved
 These hold for every call of the library that returns, so long as nothing else changes the folder's
 files. That no call panics is only tested, and so is the driver's reading of lines and writing of
-replies. R1 to R19 and P1 to P7 are SPEC.md's rules and promises.
+replies. R1 to R20 and P1 to P7 are SPEC.md's rules and promises.
 
 **Searching** (src/index.stet, search.stet, segment.stet, words.stet)
 - Given a parsed query, a search returns every visible claim that matches, once each and oldest
@@ -165,6 +180,9 @@ replies. R1 to R19 and P1 to P7 are SPEC.md's rules and promises.
   merge succeeds only once its record is flushed, and a merge deletes its inputs only after that.
 - Once a commit, a checkpoint or the recording of a merge has failed to write, none of them writes
   again until the folder is reopened. A worker's failure changes no claim or live segment.
+- The driver reads the journal and the segments only once it has locked the folder (src/main.stet).
+  One that finds it locked stops without recovering it. That the lock keeps others out until the
+  driver ends is only tested.
 - Opening cuts and deletes nothing until its checks have passed, so a folder that it finds damaged is
   left as it was. It never deletes a segment numbered above the journal's next number.
 - Only tested: that opening refuses a folder with such a segment or a torn checkpoint, which other
@@ -196,6 +214,9 @@ replies. R1 to R19 and P1 to P7 are SPEC.md's rules and promises.
   session, opening the folder gives the state that's in memory.
 - An index keeps to its own folder if that's moved, and an earlier index's workers don't touch a
   folder that has been opened again.
+- However three drivers overlap, each is turned away or has all of its work kept. A second is `busy` by
+  any path, and the folder is free after a kill.
+- A merge whose file is changed, cut, lengthened, removed or replaced is dropped, and its inputs stay.
 - On a sound disk, every merge that isn't dropped ends, while three indexes run side by side and
   workers start and stop at random. It also ends if a panic has stopped its worker.
 - Whichever flush fails, standard error has only `storage`, or nothing if the driver goes on

@@ -53,7 +53,7 @@ Tried on the built driver, with no bug found:
 
 Tried on the library: README.md's example, odd texts for `suggest`, and two indexes in one process.
 
-### Bug found, not fixed
+### Bug found, since fixed
 1. **In the library, using a second index can make the first's merge fail.** Run this where neither
    `a` nor `b` exists:
 
@@ -80,7 +80,8 @@ Tried on the library: README.md's example, odd texts for `suggest`, and two inde
    just after it also failed, every time. No claim was lost, only the merge.
 
 ### For the owner to decide
-The spec asks for these or allows them, so they aren't counted as bugs.
+The spec asked for these or allowed them, so they aren't counted as bugs. The owner has since decided:
+R20 rules out 1, R16 refuses 2, and the rest stay.
 1. **A second driver that only reads can undo an acknowledged retraction, with no warning.** On
    300,000 claims, start a second driver for one `suggest`. In the 2 s that it takes to open, give the
    first `retract c1` and `commit`, which replies `committed 301`. Both exit 0, and at the next opening
@@ -113,9 +114,9 @@ Tried on the built driver, which gave no wrong reply and lost no claim:
 - A segment of 4.5 GB, an unreadable parent or subfolder, and a low limit on open files.
 
 Tried on the library: queries built by hand (empty, 1,000 deep, extreme gaps), and time limits on
-opening, committing and ending a merge. The code is unchanged, so the second review's bug is still open.
+opening, committing and ending a merge. The code was unchanged, so the second review's bug was still open.
 
-### Bug found, not fixed
+### Bug found, since fixed
 1. **A failed flush prints two lines on standard error.** This is minor. Where `db` doesn't exist, run:
 
        printf 'add a true x\ncommit\n' |
@@ -131,7 +132,8 @@ opening, committing and ending a merge. The code is unchanged, so the second rev
    If a worker's flush fails, the extra line is printed too, and the driver goes on.
 
 ### For the owner to decide
-The spec asks for these or allows them, so they aren't counted as bugs.
+The spec asked for these or allowed them, so they aren't counted as bugs. The owner has since decided:
+R9 rules out 1, and the rest stay.
 1. **If an open merge's file is damaged, `merge end` deletes the only good copy.** Commit `a`, commit
    `b`, and give `merge begin m`. Once `merge-m.tmp` is written, empty it. `merge end m` replies
    `merged 3 claims 2 purged 0` and deletes both inputs, and the driver exits 0. The next opening
