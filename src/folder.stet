@@ -275,7 +275,6 @@ fn has_contents(file: io.File, contents: [u8]) -> Bool {
   if file.size() != contents.size { return false }
   var at = 0
   while at < contents.size {
-    invariant 0 <= at <= contents.size
     invariant every found: List<u8> {
       if io.holds(file.name, found) {
         found.size == contents.size and every i in 0..at { found[i] == contents[i] }
