@@ -101,6 +101,9 @@ first, each with the number of claims that hold it, so `suggest new vacc` might 
 - **A power cut can leave a folder that's refused.** If the journal's last record spans two sectors,
   the disk may keep the second, with the LF, and leave zero bytes for the first. That's
   `damaged journal`, and no file is changed, since the record could be an acknowledged retraction.
+- **Very rarely, a kill can leave a folder that's refused.** About one torn record in 2^32 has, by
+  chance, the right CRC for all but its last byte. Those are the very bytes of an acknowledged record
+  whose LF was changed, so that's `damaged journal` too, and no file is changed.
 - **A live segment that's swapped** for another well-formed one is outside the promises. Opening may
   not notice, and a withdrawn claim can come back.
 - **One driver has a folder at a time.** Another stops at once with `busy`, exit 5, and changes
