@@ -46,7 +46,12 @@ one `run_beside` or several. A merge that's still open when its workers stop can
 
 The index is held in memory. A million claims of 20 words took about 6 s to add, 5 s to open and
 700 MB to hold. Merging them all took 6 s and 1.7 GB. **Running out of memory ends the driver,** even
-in a merge, as a kill would. The folder still opens, with all that was acknowledged.
+in a merge, as a kill would. It exits with 101 and prints a stack trace. The folder still opens, with
+all that was acknowledged.
+
+In the library, a time limit counts as a disk failure. If `tasks.limit_waits` runs out while `commit`
+or `end_merge` is writing, every later commit and merge fails until the folder is reopened, which
+drops the pending changes.
 
 ## How words are read
 Case, accents, curly quotes and soft hyphens don't hide a word, so `election` finds
@@ -57,6 +62,8 @@ Case, accents, curly quotes and soft hyphens don't hide a word, so `election` fi
   word `vaccinescause`, which `cause` doesn't find.
 - **Styled letters aren't folded.** `vaccines` doesn't find `𝐯𝐚𝐜𝐜𝐢𝐧𝐞𝐬`, and `covid` doesn't find
   `ｃｏｖｉｄ`.
+- **Some look-alikes stay apart too.** `co2` doesn't find `CO₂`, `lodz` doesn't find `Łódź`, and
+  `biden` doesn't find `Bidenʼs` if its apostrophe is U+02BC, which is a letter.
 - **Chinese and the like are split only at separators.** `疫苗安全` is one word, which `疫苗*` finds
   and `安全` doesn't.
 - **The tables are Unicode 17.0's,** and stored segments depend on them. The build stops if the
@@ -69,7 +76,7 @@ Case, accents, curly quotes and soft hyphens don't hide a word, so `election` fi
 ## Limits of queries
 None of these gives an error.
 - **Only a plain space sets off an operator** from a word. With a no-break space or a tab after `OR`,
-  `tax OR moon` asks for `tax` and the phrase `"or moon"`.
+  `tax OR moon` asks for `tax` and the phrase `"or moon"`. In the library, a line break does the same.
 - **`-` doesn't negate.** `tax -cuts` means `tax cuts`. Write `tax NOT cuts`.
 - **`NOT $ cuts` means `NOT cuts`.** A run without words is skipped, so its `NOT` goes to what follows.
 
@@ -80,6 +87,9 @@ first, each with the number of claims that hold it, so `suggest new vacc` might 
 `Suggestion { word, count }`.
 - **Only visible claims count.** An addition counts once it's committed, and a withdrawn claim stops
   counting at its commit, with no need for a merge.
+- **Rarely, a suggested word finds nothing.** Pointed Hebrew can have U+034F between two vowels, as
+  at the end of "Jerusalem". The word is listed without it, and a search for that spelling puts the
+  vowels in the other order.
 - **Each call counts afresh,** so no other operation pays for it. On 300,000 claims of 25 words, in
   up to 300 segments, prefixes of two or three letters took from under 1 ms to 50 ms for the
   commonest, and one letter up to 0.2 s.
@@ -90,7 +100,9 @@ first, each with the number of claims that hold it, so `suggest new vacc` might 
 - **FOLDER must be writable,** even to search it. A read-only one stops the driver with `storage`.
 - **FOLDER must be the index's own.** Opening takes any file with one of the index's names for its
   own, so it may empty a note named `journal`, and deletes `merge-notes.tmp`.
-- **Restore a backup whole, into an empty folder.** Don't mix files from different times.
+- **Restore a backup whole, into an empty folder.** Don't mix files from different times. If an
+  older journal is copied in while the driver runs, the next commit is still acknowledged, and the
+  folder may then be refused.
 - **A short journal isn't always noticed.** Opening stops with `damaged journal`, and changes no
   file, if the journal is a torn checkpoint or a segment is numbered above the journal's next one.
   But a journal that has lost only its last records, with no such segment to show it, can't be told
