@@ -3,17 +3,9 @@ import random { Rng }
 import server/scenarios {
   CommandResult, becomes_true, run_command, read_file, start_command, write_file,
 }
+import ./machine { expect_session, expect_stop, with_machine }
 import ./model { Entry, Model, Step, in_format_1 }
 import ./random_steps { draw_step, draw_words }
-
-fn with_machine(scene: fn()) { scenarios.run(main, autostart: false, scene) }
-
-// Runs the driver once. Each step is an operation and its reply.
-fn expect_session(steps: [(Str, Str)]) {
-  input = steps.map(step => "{step.0}\n").join("")
-  expect run_command("db", input: input)
-    == CommandResult { stdout: steps.map(step => "{step.1}\n").join("") }
-}
 
 test "the given example of a folder's life" with scenarios {
   with_machine(() => {
@@ -113,12 +105,12 @@ test "the given example of a torn journal" with scenarios {
 
 test "the given examples of a folder that can't be opened" with scenarios {
   (name, contents, message) = each(
-    ("db/journal", "zzzz\n", "damaged journal\n"),
-    ("db/seg-1", "segment 1\n", "missing journal\n"),
+    ("db/journal", "zzzz\n", "damaged journal"),
+    ("db/seg-1", "segment 1\n", "missing journal"),
   )
   with_machine(() => {
     write_file(name, contents)
-    expect run_command("db", input: "segments\n") == CommandResult { exit_code: 3, stderr: message }
+    expect_stop(message)
   })
 }
 
@@ -203,8 +195,7 @@ test "the given examples of word lists in the wrong format" with scenarios {
   with_machine(() => {
     write_file("db/journal", "38592b92 C 1 1 1 -\n")
     write_file("db/seg-1", contents)
-    expect run_command("db", input: "search plan\n")
-      == CommandResult { exit_code: 3, stderr: "damaged seg-1\n" }
+    expect_stop("damaged seg-1")
   })
 }
 

@@ -1,15 +1,15 @@
 // Kills, power cuts, disk failures and damaged files, tried on the real main.
 import random
 import server/scenarios {
-  CommandResult, main_host, power_loss, read_file, read_file_bytes, run_command, write_file,
+  CommandResult, power_loss, read_file, read_file_bytes, run_command, write_file,
 }
 import sim { FaultKind }
-import ./main
+import ./machine { expect_session, expect_stop, files, with_machine, write_segment }
 import ./model { Entry, Model, Step }
 import ./random_steps { draw_step, ids }
-import ./samples { segment_of }
 
-fn with_machine(scene: fn()) { scenarios.run(main.main, autostart: false, scene) }
+const moon: Str = "a false The moon landing was faked"
+const tax: Str = "b true Tax cuts raise revenue"
 
 fn input_of(steps: [Step]) -> Text { steps.map(step => "{step.line()}\n").join("") }
 
@@ -20,7 +20,16 @@ fn replies_after_reopening(take model: Model, steps: [Step]) -> Text {
 
 fn entry(id: Str, letters: Str) -> Entry { Entry { id, verdict: "true", letters } }
 
-fn files() -> Map<Text, List<u8>> { main_host().edit_disk(disk => copy disk.files) }
+fn draw_session(seed: u64, edit model: Model) -> List<Step> {
+  var rng = random.new(seed), steps = List<Step>()
+  for _ in 0..40 {
+    step = draw_step(edit rng, model.live_segments())
+    _ = model.reply(step)
+    steps.push(step)
+  }
+
+  steps
+}
 
 // Steps whose replies show all the committed state, apart from its counters.
 fn survey() -> List<Step> {
@@ -90,17 +99,6 @@ test "P6: whatever fails, a claim that's retracted during merges stays withdrawn
   ]))
 }
 
-fn draw_session(seed: u64, edit model: Model) -> List<Step> {
-  var rng = random.new(seed), steps = List<Step>()
-  for _ in 0..40 {
-    step = draw_step(edit rng, model.live_segments())
-    _ = model.reply(step)
-    steps.push(step)
-  }
-
-  steps
-}
-
 test "P6: whatever fails in a random session, each change is whole or absent" (seed: u64)
     with scenarios {
   set_time_limit(120s)
@@ -134,10 +132,10 @@ test "P6: whatever fails while a folder is being recovered, nothing is lost" (se
 
 test "P7: a changed byte in a live segment stops the driver, and no file changes" with scenarios {
   with_machine(() => {
-    expect run_command("db", input: "add a true Tax é\ncommit\n").exit_code == 0
+    expect_session([("add a true Tax é", "pending"), ("commit", "committed 1")])
     if each(false, true) {
       write_file("db/seg-1", "segment 1\nD 1 a true Tax é\nT tax 1:0\nT é 1:1\nE e7f5a991\n")
-      expect_replies("search e\n", "hits 1 a\n")
+      expect_session([("search e", "hits 1 a")])
     }
 
     write_file("db/commit.tmp", "left over")
@@ -147,27 +145,18 @@ test "P7: a changed byte in a live segment stops the driver, and no file changes
       var damaged = copy sound
       damaged[at] ^= if at % 2 == 0 { 0x01 } else { 0x20 }
       write_file("db/seg-1", damaged)
-      before = files()
-      expect run_command("db", input: "segments\n")
-        == CommandResult { exit_code: 3, stderr: "damaged seg-1\n" }
-      expect files() == before
+      expect_stop("damaged seg-1")
     }
   })
 }
 
-// Expects the driver to stop with this message, and to leave every file as it is.
-fn expect_stop(message: Str) {
-  before = files()
-  expect run_command("db", input: "segments\nsearch moon\n")
-    == CommandResult { exit_code: 3, stderr: "{message}\n" }
-  expect files() == before
-}
-
-fn run_session(input: Str) { expect run_command("db", input: input).exit_code == 0 }
-
 test "a checkpoint that has lost its last byte is refused, and its segment is kept" with scenarios {
   with_machine(() => {
-    run_session("add {moon}\ncommit\ncheckpoint\n")
+    expect_session([
+      ("add {moon}", "pending"),
+      ("commit", "committed 1"),
+      ("checkpoint", "checkpointed"),
+    ])
     expect read_file("db/journal") == "b3cbbd3b S 1 2 2 1 -\n"
     write_file("db/journal", "b3cbbd3b S 1 2 2 1 -")
     expect_stop("damaged journal")
@@ -176,7 +165,12 @@ test "a checkpoint that has lost its last byte is refused, and its segment is ke
 
 test "a last record that has its LF but holds zero bytes is refused" with scenarios {
   with_machine(() => {
-    run_session("add {moon}\ncommit\nretract a\ncommit\n")
+    expect_session([
+      ("add {moon}", "pending"),
+      ("commit", "committed 1"),
+      ("retract a", "pending"),
+      ("commit", "committed 2"),
+    ])
     var journal = read_file_bytes("db/journal") else panic("the commits wrote it")
     start = journal.find_or_end('\n') + 1
     for at in start..journal.size - 1 {
@@ -189,10 +183,15 @@ test "a last record that has its LF but holds zero bytes is refused" with scenar
 
 test "an old or emptied journal is refused, and the later segments are kept" with scenarios {
   with_machine(() => {
-    run_session("add {moon}\ncommit\n")
+    expect_session([("add {moon}", "pending"), ("commit", "committed 1")])
     expect read_file("db/journal") == "38592b92 C 1 1 1 -\n"
-    run_session("retract a\ncommit\nadd {tax}\ncommit\n")
-    run_session("add c mixed Moon rocks are rare\ncommit\n")
+    expect_session([
+      ("retract a", "pending"),
+      ("commit", "committed 2"),
+      ("add {tax}", "pending"),
+      ("commit", "committed 3"),
+    ])
+    expect_session([("add c mixed Moon rocks are rare", "pending"), ("commit", "committed 4")])
     write_file("db/journal", each("38592b92 C 1 1 1 -\n", ""))
     for _ in 0..2 { expect_stop("damaged journal") }
   })
@@ -206,25 +205,17 @@ test "an empty journal beside only segment 2 is refused" with scenarios {
   })
 }
 
-const moon: Str = "a false The moon landing was faked"
-const tax: Str = "b true Tax cuts raise revenue"
-
-fn write_segment(number: Int, first: Int, lines: [Str]) {
-  write_file("db/seg-{number}", segment_of(first, lines).encode())
-}
-
-fn expect_replies(input: Str, output: Str) {
-  expect run_command("db", input: input) == CommandResult { stdout: output }
-}
-
 test "a kill in the first commit leaves a folder that opens empty" with scenarios {
   with_machine(() => {
     write_file("db/journal", "38592b92 C 1 1")
     write_segment(1, 1, [moon])
-    expect_replies(
-      "segments\nadd {tax}\ncommit\nsegments\nsearch moon OR tax\n",
-      "segments\npending\ncommitted 1\nsegments 1:1/1\nhits 1 b\n",
-    )
+    expect_session([
+      ("segments", "segments"),
+      ("add {tax}", "pending"),
+      ("commit", "committed 1"),
+      ("segments", "segments 1:1/1"),
+      ("search moon OR tax", "hits 1 b"),
+    ])
   })
 }
 
@@ -235,10 +226,14 @@ test "a torn commit after a checkpoint is cut, and old inputs and its segment go
     write_segment(2, 2, [tax])
     write_segment(3, 1, [moon, tax])
     write_segment(4, 3, ["c mixed Moon rocks are rare"])
-    expect_replies(
-      "segments\nsearch moon\nadd d true Moon dust\ncommit\nsegments\nsearch moon\n",
-      "segments 3:2/2\nhits 1 a\npending\ncommitted 3\nsegments 3:2/2 4:1/1\nhits 2 a d\n",
-    )
+    expect_session([
+      ("segments", "segments 3:2/2"),
+      ("search moon", "hits 1 a"),
+      ("add d true Moon dust", "pending"),
+      ("commit", "committed 3"),
+      ("segments", "segments 3:2/2 4:1/1"),
+      ("search moon", "hits 2 a d"),
+    ])
     expect files().keys().filter(path => path.contains("db/")).size == 3
   })
 }
@@ -257,7 +252,7 @@ test "a subfolder, or a name that's only like a segment's, is no sign of damage"
     write_segment(1, 1, [moon])
     for name in ["seg-9/notes", "seg-09", "seg-9.bak"] { write_file("db/{name}", "mine\n") }
     before = files()
-    expect_replies("search moon\n", "hits 1 a\n")
+    expect_session([("search moon", "hits 1 a")])
     expect files() == before
   })
 }
@@ -282,15 +277,23 @@ test "the given examples of a last record that has a zero or nothing for its LF"
   with_machine(() => {
     write_file("db/journal", "38592b92 C 1 1 1 -\nb9627df4 C 2 - 0 1{each("\u{0}", "")}")
     write_segment(1, 1, [moon])
-    expect_replies(
-      "show a\nsegments\nadd b true Tax cuts\ncommit\n"
-        + "merge begin m\nretract a\ncommit\nmerge end m\n",
-      "claim {moon}\nsegments 1:1/1\npending\ncommitted 2\n"
-        + "merging m 1 2\npending\ncommitted 3\nmerged 3 claims 2 purged 0\n",
-    )
-    expect_replies(
-      "search moon OR tax\nretract b\ncommit\nmerge begin m 3\nmerge end m\nsegments\n",
-      "hits 1 b\npending\ncommitted 4\nmerging m 3\nmerged - claims 0 purged 2\nsegments\n",
-    )
+    expect_session([
+      ("show a", "claim {moon}"),
+      ("segments", "segments 1:1/1"),
+      ("add b true Tax cuts", "pending"),
+      ("commit", "committed 2"),
+      ("merge begin m", "merging m 1 2"),
+      ("retract a", "pending"),
+      ("commit", "committed 3"),
+      ("merge end m", "merged 3 claims 2 purged 0"),
+    ])
+    expect_session([
+      ("search moon OR tax", "hits 1 b"),
+      ("retract b", "pending"),
+      ("commit", "committed 4"),
+      ("merge begin m 3", "merging m 3"),
+      ("merge end m", "merged - claims 0 purged 2"),
+      ("segments", "segments"),
+    ])
   })
 }
