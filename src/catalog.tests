@@ -5,6 +5,13 @@ fn Catalog.commit(edit self, added: [Str], take retracted: List<Text>) {
   @apply_commit(@plan_commit(added.map(claim_of), retracted))
 }
 
+fn Catalog.end_merge(edit self, plan: MergePlan) {
+  output = plan.build()
+  record = @merge_record(plan) else panic("numbers are left")
+  expect @fits(record, output)
+  @apply_merge(record, Frozen.of(output))
+}
+
 fn Catalog.hits(self, text: Str) -> Text {
   @search(query.parse(text)).map(hit => hit.content.id).join("")
 }
@@ -44,13 +51,6 @@ test "an ID may be stored twice, but may only be visible once" {
   expect Catalog.checked(used, segments, Set()) is none
   expect Catalog.checked(used, segments, Set.of([1])) is some(catalog)
     and catalog.find("a")?.number == 2
-}
-
-fn Catalog.end_merge(edit self, plan: MergePlan) {
-  output = plan.build()
-  record = @merge_record(plan) else panic("numbers are left")
-  expect @fits(record, output)
-  @apply_merge(record, Frozen.of(output))
 }
 
 test "a claim that's retracted during a merge is stored in the output, and stays hidden" {

@@ -1,4 +1,5 @@
 import system { FakeDisk }
+import ./fake_disk { refusal_of }
 import ./samples { claim_of, journal_of, segment_of }
 
 with Fs, Disk, FileInfo, FileControl = FakeDisk.new()
@@ -18,17 +19,10 @@ fn put_sample() {
   for name in ["seg-2", "commit.tmp", "journal.tmp", "merge-m-1.tmp"] { put(name, "junk") }
 }
 
-fn expect_refusal(message: Str) {
-  before = copy Fs.files
-  refusal = {
-    _ = open("db")
-    "none"
-  } catch Damage(damage) {
-    damage.message()
-  }
-
-  expect refusal == message
-  expect Fs.files == before
+fn commit_claim(edit folder: Folder, edit catalog: Catalog, id: Str) {
+  plan = catalog.plan_commit([claim_of("{id} true x")], [])
+  folder.commit(plan)
+  catalog.apply_commit(plan)
 }
 
 test "a new folder gets an empty journal, but its parent has to exist" {
@@ -51,14 +45,14 @@ test "a missing file is reported, and nothing is changed" {
   put_sample()
   name = each("journal", "seg-1")
   Fs.files.swap_remove("db/{name}")
-  expect_refusal("missing {name}")
+  expect refusal_of("db") == "missing {name}"
 }
 
 test "a damaged file is reported, and nothing is changed" {
   put_sample()
   name = each("journal", "seg-1")
   put(name, "zzzz\n")
-  expect_refusal("damaged {name}")
+  expect refusal_of("db") == "damaged {name}"
 }
 
 test "a link in place of a file is refused, wherever it leads, and nothing is changed" {
@@ -78,21 +72,21 @@ test "files that disagree are blamed on the journal" {
   put("journal", journal_of([
     each("S 1 2 9 1 -", "S 1 9 9 1,2 -", "S 1 9 9 1 3", "S 1 9 9 1,3 -", "S 1 9 3 3 -"),
   ]))
-  expect_refusal("damaged journal")
+  expect refusal_of("db") == "damaged journal"
 }
 
 test "a segment after the next is refused, however large its number and whatever it holds" {
   put_sample()
   name = "seg-{each("3", "10", "9223372036854775808", "18446744073709551616", "9".repeat(200))}"
   if each(true, false) { put(name, "") } else { file_details.make_symlink(".", "db/{name}") }
-  expect_refusal("damaged journal")
+  expect refusal_of("db") == "damaged journal"
 }
 
 test "a stray segment up to the next is deleted, even if that's 2^63" {
   next: u64 = each(2, 10, (1 << 63) - 1, 1 << 63)
   put("journal", journal_of(["S 0 1 {next} - -"]))
   for number in [1, next - 1, next, next + 1] { put("seg-{number}", "junk") }
-  expect_refusal("damaged journal")
+  expect refusal_of("db") == "damaged journal"
 
   io.remove("db/seg-{next + 1}")
   _ = open("db")
@@ -103,13 +97,13 @@ test "another fault is reported ahead of a segment after the next" {
   put_sample()
   put("seg-3", "junk")
   put("seg-1", "zzzz\n")
-  expect_refusal("damaged seg-1")
+  expect refusal_of("db") == "damaged seg-1"
   io.remove("db/seg-1")
-  expect_refusal("missing seg-1")
+  expect refusal_of("db") == "missing seg-1"
   file_details.make_symlink("seg-2", "db/seg-1")
   expect open("db") fails io.Error { reason: :link, .. }
   io.remove("db/journal")
-  expect_refusal("missing journal")
+  expect refusal_of("db") == "missing journal"
 }
 
 test "a commit and a checkpoint leave the spec's files" {
@@ -184,12 +178,6 @@ test "a record that was neither flushed nor cut off is safe once the folder has 
   expect not open("db").1.has("a")
   Disk.restart(each(0..10))
   expect not open("db").1.has("a")
-}
-
-fn commit_claim(edit folder: Folder, edit catalog: Catalog, id: Str) {
-  plan = catalog.plan_commit([claim_of("{id} true x")], [])
-  folder.commit(plan)
-  catalog.apply_commit(plan)
 }
 
 // If b's record could still be lost once c's segment is there, the folder would be refused.

@@ -4,7 +4,7 @@ import random
 import sim
 import system { FakeDisk }
 import tasks
-import ./folder { Damage }
+import ./fake_disk { copy_folder, files_in, refusal_of }
 import ./layout { Layout }
 import ./model { Step }
 import ./query
@@ -329,16 +329,6 @@ test "a commit goes to the folder that was opened, and not to one that has taken
   expect Index.open("moved").hits("moon") == "ab" and Index.open("db").hits("moon") == "pq"
 }
 
-fn files_in(path: Path) -> Map<Text, List<u8>> {
-  Map.of(io.list_names(path), name => (copy name, io.read("{path}/{name}")))
-}
-
-fn copy_folder(from: Path, to: Path) {
-  io.remove_tree(to)
-  io.make_folders(to)
-  for name, contents in files_in(from) { Fs.files["{to}/{name}"] = contents }
-}
-
 test "whenever another folder takes its name, an index keeps to its own" (seed: u64) {
   workers.run_beside(() => {
     var rng = random.new(seed), index = index_of("a b c"), others = Map<Text, List<u8>>()
@@ -467,17 +457,6 @@ test "a merge ends though a panic has stopped the worker that had it" {
   })
 }
 
-// Returns why the folder is refused, which has to leave it as it was, or none if it opens.
-fn refusal_of(path: Path) -> Damage? {
-  before = files_in(path)
-  _ = Index.open(path) catch Damage(damage) {
-    expect files_in(path) == before
-    return damage
-  }
-
-  none
-}
-
 test "a checkpoint of any state is refused if it's cut anywhere after its S" (seed: u64) {
   var rng = random.new(seed), index = Index.open("db")
   for _ in 0..rng.below(60) {
@@ -490,7 +469,7 @@ test "a checkpoint of any state is refused if it's cut anywhere after its S" (se
   Fs.files["db/commit.tmp"] = []
   for size in "01234567 S".size..whole.size {
     Fs.files["db/journal"] = copy whole[..size]
-    expect refusal_of("db") == :damaged_journal
+    expect refusal_of("db") == "damaged journal"
   }
 
   Fs.files["db/journal"] = whole
@@ -499,13 +478,13 @@ test "a checkpoint of any state is refused if it's cut anywhere after its S" (se
 
 // What to expect of a folder whose journal is from when the layout was `earlier`, and whose
 // segments are those of `latest`.
-fn refusal_due(earlier: Layout, latest: Layout) -> Damage? {
+fn refusal_due(earlier: Layout, latest: Layout) -> Text? {
   if earlier.segments.keys().filter(number => not latest.segments.has(number)).min() is some(gone) {
-    return :missing_segment(gone)
+    return "missing seg-{gone}"
   }
 
   next = earlier.used.segment + 1
-  if latest.segments.keys().any(number => number > next) { :damaged_journal } else { none }
+  if latest.segments.keys().any(number => number > next) { "damaged journal" } else { none }
 }
 
 test "any earlier journal is refused if the segments show that it's old, and else opens" (

@@ -1,7 +1,21 @@
 import ./samples { journal_of }
 
+type Positive = Int where it > 0
+
 fn sample() -> Text {
   journal_of(["C 1 1 2 -", "C 2 2 1 1", "C 3 - 0 2", "M 3 1,2 1"])
+}
+
+fn read_back(record: Record) -> Record { parse_line(record.line().trim_suffix("\n")) }
+
+// Cuts the record at each byte, as a kill can, and adds the zeros that a power cut can.
+fn check_tearing(line: Str) {
+  for size in 0..line.size {
+    for zeros in [0, 1, line.size - size] {
+      torn = concat([sample(), line.bytes[..size], List.filled(zeros, u8(0))])
+      expect replay(torn) == replay(sample())
+    }
+  }
 }
 
 expect checksum("123456789") == "cbf43926"
@@ -37,10 +51,6 @@ test "torn bytes are damage only if they begin the journal and have an S as thei
 test "a snapshot of any counters reads back" (used: Counters) {
   expect replay(Record.snapshot(Snapshot { used, segments: [], dead: [] }).line()).used == used
 }
-
-type Positive = Int where it > 0
-
-fn read_back(record: Record) -> Record { parse_line(record.line().trim_suffix("\n")) }
 
 test "any record reads back, with its lists in order" (
   number: Positive,
@@ -81,16 +91,6 @@ test "any change of one byte is damage, but for a zero in place of the last LF" 
       var journal = copy sound.bytes
       journal[at] = u8(byte)
       expect replay(journal) fails Damaged {}
-    }
-  }
-}
-
-// Cuts the record at each byte, as a kill can, and adds the zeros that a power cut can.
-fn check_tearing(line: Str) {
-  for size in 0..line.size {
-    for zeros in [0, 1, line.size - size] {
-      torn = concat([sample(), line.bytes[..size], List.filled(zeros, u8(0))])
-      expect replay(torn) == replay(sample())
     }
   }
 }

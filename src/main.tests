@@ -7,6 +7,45 @@ import ./machine { expect_session, expect_stop, with_machine }
 import ./model { Entry, Model, Step, in_format_1 }
 import ./random_steps { draw_step, draw_words }
 
+// Compares the replies with the model's. `expand` gives the steps to take for each one that's
+// drawn.
+fn check_against_model(seed: u64, expand: fn(edit Rng, Step) -> List<Step>) {
+  var rng = random.new(seed), model = Model()
+  with_machine(
+    () => for _ in 0..4 {
+      var input = "", output = ""
+      for _ in 0..80 {
+        drawn = draw_step(edit rng, model.live_segments())
+        for step in expand(edit rng, drawn) {
+          input.add("{step.line()}\n")
+          output.add("{model.reply(step)}\n")
+        }
+      }
+
+      expect run_command("db", input: input) == CommandResult { stdout: output }
+      model.reopen()
+
+      // The next run finds both formats.
+      for number in model.live_segments() {
+        file = read_file("db/seg-{number}") else panic("it's live")
+        if rng.below(2) == 0 { write_file("db/seg-{number}", in_format_1(file)) }
+      }
+    }
+  )
+}
+
+// Gives a new claim more words, and asks for suggestions after the step.
+fn with_suggestion(edit rng: Rng, step: Step) -> List<Step> {
+  letters = draw_words(edit rng, 16)
+  wordier: Step = match step {
+    :add(entry) => :add(Entry { ..entry, letters })
+    :revise(entry) => :revise(Entry { ..entry, letters })
+    else => step
+  }
+
+  [wordier, :suggest(draw_words(edit rng, 3))]
+}
+
 test "the given example of a folder's life" with scenarios {
   with_machine(() => {
     expect_session([
@@ -390,48 +429,9 @@ test "a merge whose file has been emptied is refused, and its claims are kept" w
   })
 }
 
-// Compares the replies with the model's. `expand` gives the steps to take for each one that's
-// drawn.
-fn check_against_model(seed: u64, expand: fn(edit Rng, Step) -> List<Step>) {
-  var rng = random.new(seed), model = Model()
-  with_machine(
-    () => for _ in 0..4 {
-      var input = "", output = ""
-      for _ in 0..80 {
-        drawn = draw_step(edit rng, model.live_segments())
-        for step in expand(edit rng, drawn) {
-          input.add("{step.line()}\n")
-          output.add("{model.reply(step)}\n")
-        }
-      }
-
-      expect run_command("db", input: input) == CommandResult { stdout: output }
-      model.reopen()
-
-      // The next run finds both formats.
-      for number in model.live_segments() {
-        file = read_file("db/seg-{number}") else panic("it's live")
-        if rng.below(2) == 0 { write_file("db/seg-{number}", in_format_1(file)) }
-      }
-    }
-  )
-}
-
 test "P5: replies agree with the model, through several runs on one folder" (seed: u64)
     with scenarios {
   check_against_model(seed, (_, step) => [step])
-}
-
-// Gives a new claim more words, and asks for suggestions after the step.
-fn with_suggestion(edit rng: Rng, step: Step) -> List<Step> {
-  letters = draw_words(edit rng, 16)
-  wordier: Step = match step {
-    :add(entry) => :add(Entry { ..entry, letters })
-    :revise(entry) => :revise(Entry { ..entry, letters })
-    else => step
-  }
-
-  [wordier, :suggest(draw_words(edit rng, 3))]
 }
 
 test "P5: suggestions agree with the model after every step, and change no other reply" (seed: u64)

@@ -8,6 +8,8 @@ const legacy_body = "segment 1\n" + sample_claims + "T 5g 11:0\nT tax 9:0,2 11:1
 const sample_file = sample_body + "E 485f2103\n"
 const legacy_file = legacy_body + "E 6f2aa7a7\n"
 
+type Gap = Int where 1 <= it <= 1 << 40
+
 fn sample() -> Segment {
   segment_of(9, ["a true Tax, é tax!", "b mixed ...", "c false 5G  tax "])
 }
@@ -35,8 +37,6 @@ test "one format's word lists are refused in the other" {
   expect Segment.decode(with_checksum(legacy_body.replace("segment 1", "segment 2"))) is none
   expect Segment.decode(with_checksum(sample_body.replace("segment 2", "segment 1"))) is none
 }
-
-type Gap = Int where 1 <= it <= 1 << 40
 
 test "a segment of any claims reads back" (drafts: List<(Gap, Verdict, Text)>) {
   var documents = List<Document>(), number = 0
