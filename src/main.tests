@@ -46,7 +46,7 @@ fn with_suggestion(edit rng: Rng, step: Step) -> List<Step> {
   [wordier, :suggest(draw_words(edit rng, 3))]
 }
 
-test "the given example of a folder's life" with scenarios {
+test "commits, merges and checkpoints carry over from one run to the next" with scenarios {
   with_machine(() => {
     expect_session([
       ("add c1 false The moon landing was faked", "pending"),
@@ -98,7 +98,7 @@ test "the given example of a folder's life" with scenarios {
   })
 }
 
-test "the given example of proximity" with scenarios {
+test "proximity counts the words between, and no occurrence pairs with itself" with scenarios {
   with_machine(() => expect_session([
     ("add p true tax cuts raise state tax revenue", "pending"),
     ("commit", "committed 1"),
@@ -111,7 +111,7 @@ test "the given example of proximity" with scenarios {
   ]))
 }
 
-test "the given example of refusals" with scenarios {
+test "each refusal has its own word, and the driver goes on" with scenarios {
   with_machine(() => expect_session([
     ("fly", "error operation"),
     ("add", "error missing"),
@@ -128,7 +128,7 @@ test "the given example of refusals" with scenarios {
   ]))
 }
 
-test "the given example of a torn journal" with scenarios {
+test "a journal that has only a torn record opens empty, and can be used" with scenarios {
   with_machine(() => {
     write_file("db/journal", "1234abcd C 1")
     expect_session([
@@ -142,7 +142,7 @@ test "the given example of a torn journal" with scenarios {
   })
 }
 
-test "the given examples of a folder that can't be opened" with scenarios {
+test "a damaged or missing journal stops the driver" with scenarios {
   (name, contents, message) = each(
     ("db/journal", "zzzz\n", "damaged journal"),
     ("db/seg-1", "segment 1\n", "missing journal"),
@@ -153,7 +153,7 @@ test "the given examples of a folder that can't be opened" with scenarios {
   })
 }
 
-test "the given example of `words`" with scenarios {
+test "`words` folds and splits a text, and checks it as `add` does" with scenarios {
   with_machine(() => expect_session([
     ("words Straße ﬁnal İzmir ΟΔΌΣ", "words 4 strasse final izmir οδοσ"),
     (
@@ -168,7 +168,8 @@ test "the given example of `words`" with scenarios {
   ]))
 }
 
-test "the given example of claims pasted from the web" with scenarios {
+test "case, accents and punctuation don't hide a word, and a text is shown as given"
+    with scenarios {
   with_machine(() => expect_session([
     ("add a false He said “vaccines cause autism” on air", "pending"),
     ("add b mixed Biden’s plan—announced Monday—costs €5bn…", "pending"),
@@ -188,7 +189,7 @@ test "the given example of claims pasted from the web" with scenarios {
   ]))
 }
 
-test "the given example of a folder in format 1" with scenarios {
+test "format 1 is searched by today's words, and only a merge rewrites it" with scenarios {
   first =
     "segment 1\nD 1 a false “Vaccines” cause autism\nD 2 b mixed Biden’s plan—announced today\n"
       + "T autism 1:2\nT biden’s 2:0\nT cause 1:1\nT plan—announced 2:1\n"
@@ -226,7 +227,7 @@ test "the given example of a folder in format 1" with scenarios {
   })
 }
 
-test "the given examples of word lists in the wrong format" with scenarios {
+test "a segment whose word lists follow the other format's rule is damaged" with scenarios {
   contents = each(
     "segment 1\nD 1 c true Élection plan\nT election 1:0\nT plan 1:1\nE f436620b\n",
     "segment 2\nD 1 c true Élection plan\nT plan 1:1\nT Élection 1:0\nE 29ebd683\n",
@@ -238,7 +239,7 @@ test "the given examples of word lists in the wrong format" with scenarios {
   })
 }
 
-test "the given example of curly quotes and lone dashes" with scenarios {
+test "curly quotes make a phrase, and a run without words is skipped" with scenarios {
   with_machine(() => expect_session([
     ("add a true Tax cuts raise revenue", "pending"),
     ("add b false Cuts — or tax?", "pending"),
@@ -259,7 +260,7 @@ test "the given example of curly quotes and lone dashes" with scenarios {
   ]))
 }
 
-test "the given example of prefixes" with scenarios {
+test "a prefix matches any word that begins with it, in any kind of query" with scenarios {
   with_machine(() => expect_session([
     ("add a false Vaccines cause autism", "pending"),
     ("add b true Vaccination caused vaccine stocks to rise", "pending"),
@@ -287,7 +288,7 @@ test "the given example of prefixes" with scenarios {
   ]))
 }
 
-test "the given example of suggestions as claims are committed" with scenarios {
+test "suggestions count each claim once, from when it's committed" with scenarios {
   with_machine(() => {
     expect_session([
       ("add a false The vaccine alters DNA", "pending"),
@@ -311,7 +312,7 @@ test "the given example of suggestions as claims are committed" with scenarios {
   })
 }
 
-test "the given example of how a suggestion's prefix is read" with scenarios {
+test "a suggestion's prefix is the last word, folded like any other" with scenarios {
   with_machine(() => expect_session([
     ("add a false L’Élection était truquée 💉", "pending"),
     ("add b true New election rules for electric cars on the Straße", "pending"),
@@ -324,7 +325,7 @@ test "the given example of how a suggestion's prefix is read" with scenarios {
   ]))
 }
 
-test "the given example of more than ten candidates" with scenarios {
+test "only the ten commonest words are suggested, with ties in byte order" with scenarios {
   with_machine(() => expect_session([
     ("add a true p1 p2 p3 p4 p5 p6 p7 p8 p9 p10 pz", "pending"),
     ("commit", "committed 1"),
@@ -335,7 +336,7 @@ test "the given example of more than ten candidates" with scenarios {
   ]))
 }
 
-test "the given example of `suggest` with a bad or wordless TEXT" with scenarios {
+test "`suggest` refuses a bad TEXT, and lists nothing for one without words" with scenarios {
   with_machine(() => expect_session([
     ("suggest a", "suggestions 0"),
     ("add a true a b", "pending"),

@@ -257,7 +257,7 @@ test "a subfolder, or a name that's only like a segment's, is no sign of damage"
   })
 }
 
-test "the given examples of a last record whose LF has been changed" with scenarios {
+test "a last record whose LF is changed is refused, ahead of a damaged segment" with scenarios {
   (journal, live) = each(
     ("38592b92 C 1 1 1 -\nb9627df4 C 2 - 0 1*", 1),
     ("38592b92 C 1 1 1 -\t", 1),
@@ -273,7 +273,7 @@ test "the given examples of a last record whose LF has been changed" with scenar
   })
 }
 
-test "the given examples of a last record that has a zero or nothing for its LF" with scenarios {
+test "a last record that has a zero or nothing for its LF is dropped as torn" with scenarios {
   with_machine(() => {
     write_file("db/journal", "38592b92 C 1 1 1 -\nb9627df4 C 2 - 0 1{each("\u{0}", "")}")
     write_segment(1, 1, [moon])
