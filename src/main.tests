@@ -98,6 +98,55 @@ test "commits, merges and checkpoints carry over from one run to the next" with 
   })
 }
 
+test "pending changes keep their order, and outlast a checkpoint but not a rollback"
+    with scenarios {
+  with_machine(() => expect_session([
+    ("add a true moon one", "pending"),
+    ("add b true moon two", "pending"),
+    ("revise a false moon three", "pending"),
+    ("commit", "committed 1"),
+    ("search moon", "hits 2 b a"),
+    ("retract b", "pending"),
+    ("add c true moon", "pending"),
+    ("rollback", "rolled back"),
+    ("commit", "nothing"),
+    ("retract b", "pending"),
+    ("add b mixed moon again", "pending"),
+    ("checkpoint", "checkpointed"),
+    ("show b", "claim b true moon two"),
+    ("commit", "committed 2"),
+    ("search moon", "hits 2 a b"),
+    ("segments", "segments 1:1/2 2:1/1"),
+  ]))
+}
+
+test "a merge's refusals come in order, and a drop frees its name and segments" with scenarios {
+  with_machine(() => expect_session([
+    ("add a true x", "pending"),
+    ("add b true x", "pending"),
+    ("commit", "committed 1"),
+    ("add c true x", "pending"),
+    ("commit", "committed 2"),
+    ("add d true x", "pending"),
+    ("commit", "committed 3"),
+    ("merge begin m", "merging m 2 3"),
+    ("merge begin m 9 9", "error exists"),
+    ("merge begin n 9 9", "error syntax"),
+    ("merge begin n 2 9", "error unknown"),
+    ("merge begin n 1 2", "error busy"),
+    ("merge begin n", "error few"),
+    ("merge drop m", "dropped m"),
+    ("merge drop m", "error unknown"),
+    ("retract a", "pending"),
+    ("commit", "committed 4"),
+    ("merge begin m", "merging m 1 2"),
+    ("merge begin n 3", "merging n 3"),
+    ("merge end n", "merged 4 claims 1 purged 0"),
+    ("merge end m", "merged 5 claims 2 purged 1"),
+    ("search x", "hits 3 b c d"),
+  ]))
+}
+
 test "proximity counts the words between, and no occurrence pairs with itself" with scenarios {
   with_machine(() => expect_session([
     ("add p true tax cuts raise state tax revenue", "pending"),
@@ -260,6 +309,26 @@ test "curly quotes make a phrase, and a run without words is skipped" with scena
   ]))
 }
 
+test "operators count only as the spec spells them, and styled letters stay apart" with scenarios {
+  with_machine(() => expect_session([
+    ("add a true Tax cuts work", "pending"),
+    ("add b false Tax rises", "pending"),
+    ("add c mixed Moon landing", "pending"),
+    ("add d unproven vaccines\u{200b}cause ｃｏｖｉｄ", "pending"),
+    ("commit", "committed 1"),
+    ("search tax -cuts", "hits 1 a"),
+    ("search tax NOT $ cuts", "hits 1 b"),
+    ("search tax OR\u{a0}moon", "hits 0"),
+    ("search cause OR covid", "hits 0"),
+    ("search vaccinescause", "hits 1 d"),
+    ("search moon OR tax NOT cuts", "hits 2 b c"),
+    ("search NOT NOT (moon OR verdict:unproven)", "hits 2 c d"),
+    ("search tax NEAR/1000 work", "hits 1 a"),
+    ("search tax NEAR/1001 work", "error query"),
+    ("search tax NEAR/1 cuts NEAR/1 work", "error query"),
+  ]))
+}
+
 test "a prefix matches any word that begins with it, in any kind of query" with scenarios {
   with_machine(() => expect_session([
     ("add a false Vaccines cause autism", "pending"),
@@ -312,6 +381,34 @@ test "suggestions count each claim once, from when it's committed" with scenario
   })
 }
 
+test "a claim withdrawn during a merge is never suggested, even after reopening" with scenarios {
+  with_machine(() => {
+    expect_session([
+      ("add a false moon mock", "pending"),
+      ("add b true moon mole", "pending"),
+      ("add c true moon moss", "pending"),
+      ("commit", "committed 1"),
+      ("merge begin m 1", "merging m 1"),
+      ("retract a", "pending"),
+      ("revise b false moss", "pending"),
+      ("suggest mo", "suggestions 4 moon:3 mock:1 mole:1 moss:1"),
+      ("commit", "committed 2"),
+      ("suggest mo", "suggestions 2 moss:2 moon:1"),
+      ("merge end m", "merged 3 claims 3 purged 0"),
+      ("suggest moc", "suggestions 0"),
+      ("merge begin left 2 3", "merging left 2 3"),
+      ("retract c", "pending"),
+    ])
+    expect_session([
+      ("segments", "segments 2:1/1 3:1/3"),
+      ("suggest mo", "suggestions 2 moss:2 moon:1"),
+      ("merge end left", "error unknown"),
+      ("commit", "nothing"),
+      ("show a", "error unknown"),
+    ])
+  })
+}
+
 test "a suggestion's prefix is the last word, folded like any other" with scenarios {
   with_machine(() => expect_session([
     ("add a false L’Élection était truquée 💉", "pending"),
@@ -352,6 +449,28 @@ test "`suggest` refuses a bad TEXT, and lists nothing for one without words" wit
   ]))
 }
 
+test "with no number left, only a commit or a merge that needs one is refused" with scenarios {
+  with_machine(() => {
+    top = Int.max_value()
+    write_file("db/journal", "5deccc2c S 0 {top} {top} - -\n")
+    expect_session([
+      ("add a true x", "pending"),
+      ("add b true x", "pending"),
+      ("commit", "error full"),
+      ("retract b", "pending"),
+      ("commit", "committed 1"),
+      ("segments", "segments {top}:1/1"),
+      ("merge begin m {top}", "merging m {top}"),
+      ("merge end m", "error full"),
+      ("merge drop m", "dropped m"),
+      ("retract a", "pending"),
+      ("commit", "committed 2"),
+      ("merge begin m {top}", "merging m {top}"),
+      ("merge end m", "merged - claims 0 purged 1"),
+    ])
+  })
+}
+
 test "there has to be exactly one argument" with scenarios {
   with_machine(() => {
     for arguments in ["", "a b"] {
@@ -366,6 +485,15 @@ test "empty lines get no reply, the last LF is optional, and pending changes are
     expect run_command("db", input: "\n\nadd a true x\n\nadd b true y")
       == CommandResult { stdout: "pending\npending\n" }
     expect_session([("commit", "nothing"), ("rollback", "rolled back")])
+  })
+}
+
+test "spaces and a CR belong to the line's last field" with scenarios {
+  with_machine(() => {
+    input = "\nadd a true  two  spaces \n\ncommit\r\ncommit \ncommit\nshow a\r\nshow a"
+    stdout = "pending\nerror operation\nerror syntax\ncommitted 1\n"
+      + "error syntax\nclaim a true  two  spaces \n"
+    expect run_command("db", input: input) == CommandResult { stdout }
   })
 }
 
@@ -391,7 +519,7 @@ test "a reply is sent before the driver waits for more input" with scenarios {
 
 test "a merge whose worker can't write is refused, and the driver goes on" with scenarios {
   with_machine(() => {
-    write_file("db/merge-m.tmp/in-the-way", "")
+    write_file("db/merge-m.tmp/notes", "mine\n")
     expect_session([
       ("add a true x", "pending"),
       ("commit", "committed 1"),
@@ -400,7 +528,9 @@ test "a merge whose worker can't write is refused, and the driver goes on" with 
       ("merge end m", "error unknown"),
       ("merge begin n 1", "merging n 1"),
       ("merge end n", "merged 2 claims 1 purged 0"),
+      ("search x", "hits 1 a"),
     ])
+    expect read_file("db/merge-m.tmp/notes") == "mine\n"
   })
 }
 
