@@ -1,0 +1,81 @@
+// The temporary file that holds a merge's output until the merge ends.
+part of folder
+
+const piece_size = 65_536  // how much of a merge's file is read back at a time
+
+// Where a folder was found, and which one it was. Unlike an open folder, this can be copied.
+type Site { path: Path, identity: io.Stat }
+
+fn Site.of(path: Path, files: io.Folder) -> Site {
+  Site { path, identity: files.stat() else fail io.error(path, :missing) }
+}
+
+// Fails if the path now leads to another folder.
+fn Site.open(self) -> io.Folder {
+  files = io.Folder.open_to_edit(@path)
+  if not Site.of(@path, files).identity.is_same_file(@identity) { fail io.error(@path, :changed) }
+  files
+}
+
+// Where a merge's worker writes its output, apart from the Folder.
+pub type MergeFile { site: Site, name: Text }
+
+pub fn Folder.merge_file(self, merge: Name) -> MergeFile {
+  MergeFile { site: @site, name: "merge-{merge}.tmp" }
+}
+
+pub fn MergeFile.is_in(self, path: Path) -> Bool {
+  io.stat(path) is some(folder) and folder.is_same_file(@site.identity)
+}
+
+// A write that doesn't finish leaves no file, even if a panic stops it, so the name can be reused.
+pub fn MergeFile.write(self, contents: [u8]) {
+  unfinished = Unfinished { file: self }
+  write_flushed(@site.open(), @name, contents)
+  unfinished.cancel_cleanup()
+}
+
+unique type Unfinished { file: MergeFile } cleanup try_to_remove(file)
+
+// The next opening deletes what this can't.
+fn try_to_remove(file: MergeFile) {
+  remove_unless_folder(file.site.open(), file.name) catch _ {}
+}
+
+// Says whether the file reads back as just these bytes. A link, or one that can't be read, doesn't.
+pub fn Folder.is_intact(self, written: MergeFile, contents: [u8]) -> Bool uses files.read {
+  claim every found: List<u8> {
+    if result and io.holds(@files.name_of(written.name), found) { found == contents }
+  }
+
+  has_contents(@files.open(written.name), contents) catch io.Error(_) { false }
+}
+
+fn has_contents(file: io.File, contents: [u8]) -> Bool {
+  claim every found: List<u8> {
+    if succeeds and result and io.holds(file.name, found) { found == contents }
+  }
+
+  if file.size() != contents.size { return false }
+  var at = 0
+  while at < contents.size {
+    invariant every found: List<u8> {
+      if io.holds(file.name, found) {
+        found.size == contents.size and every i in 0..at { found[i] == contents[i] }
+      }
+    }
+
+    piece = contents[at..].first_items(piece_size)
+    found = file.read_exact(at, piece.size) else return false
+    if found != piece { return false }
+    at += piece.size
+  }
+
+  true
+}
+
+pub fn Folder.discard(self, written: MergeFile) { remove_unless_folder(@files, written.name) }
+
+fn remove_unless_folder(files: io.Folder, name: Str) {
+  if files.stat(name)?.kind is not some(:folder) { files.remove(name, durable: false) }
+}
