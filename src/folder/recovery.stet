@@ -64,29 +64,27 @@ fn load(files: io.Folder, names: [Text]) -> (Catalog, List<u8>) uses files.read 
 
 // Cuts a torn record off the journal, and deletes what unfinished work left behind.
 fn repair(path: Path, files: io.Folder, names: [Text], catalog: Catalog, records: [u8]) {
+  // The journal's copy needs the name `journal.tmp`, and room.
+  claim before renew_journal(_, _) { remove_temporary_files returned _ }
+
+  // An earlier run may have left the folder's name or a record unflushed. They are flushed before a
+  // segment is deleted or a reply is given on the strength of them.
+  claim before remove_stray_segments(_, _, _) {
+    io.sync_parent returned _ and cut_journal returned _
+  }
+
+  remove_temporary_files(files, names)
+  io.sync_parent(path)
+  if not records.is_empty() { renew_journal(files, records) }
+  cut_journal(files, records.size)
+  remove_stray_segments(files, names, catalog)
+  flush_names(files)
+}
+
+fn remove_temporary_files(files: io.Folder, names: [Text]) {
   for name in names {
     if is_temporary_name(name) { files.remove(name, durable: false) }
   }
-
-  // An earlier run may have left the folder's name or a record unflushed. They are flushed here,
-  // before a segment is deleted or a reply is given on the strength of them.
-  io.sync_parent(path)
-  if not records.is_empty() { renew_journal(files, records) }
-  file = files.open_to_write("journal")
-  {
-    if file.size() > records.size { file.resize(records.size) }
-    file.sync()
-  } catch e {
-    close_quietly(file)
-    fail e
-  }
-
-  live = Set.of(catalog.layout.segments.keys().map(segment_name))
-  for name in names {
-    if is_segment_name(name) and not live.has(name) { files.remove(name, durable: false) }
-  }
-
-  flush_names(files)
 }
 
 // Replaces the journal by a copy. A record whose flush failed, and that wasn't cut off, still reads
@@ -110,6 +108,26 @@ fn rewrite_last_record(files: io.Folder, records: [u8]) {
   start = if records[..records.size - 1].find_last('\n') is some(end) { end + 1 } else { 0 }
   file = files.open_to_write("journal", create: false)
   file.write_at(start, records[start..]) catch io.Error { reason: :full | :too_large, .. } {}
+}
+
+// Drops whatever follows the complete records, and flushes them. A new folder gets its journal
+// here.
+fn cut_journal(files: io.Folder, size: Size) {
+  file = files.open_to_write("journal")
+  {
+    if file.size() > size { file.resize(size) }
+    file.sync()
+  } catch e {
+    close_quietly(file)
+    fail e
+  }
+}
+
+fn remove_stray_segments(files: io.Folder, names: [Text], catalog: Catalog) {
+  live = Set.of(catalog.layout.segments.keys().map(segment_name))
+  for name in names {
+    if is_segment_name(name) and not live.has(name) { files.remove(name, durable: false) }
+  }
 }
 
 fn is_segment_name(name: Str) -> Bool {
