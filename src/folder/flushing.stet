@@ -1,6 +1,16 @@
 // Writes that are on the disk by the time that they return.
 part of folder
 
+// Holds each handle that's to be flushed. One whose flush has failed also fails to close. If it
+// were just dropped, the runtime would say so on standard error, where the driver may print only
+// one line.
+fn with_handle(take file: io.File, work: fn(io.File) fails io.Error) {
+  work(file) catch e {
+    file.close() catch _ {}
+    fail e
+  }
+}
+
 // The folder is flushed, so that no record can outlast the name of the segment that it refers to.
 fn Folder.rename_flushed(self, from: Str, to: Str) {
   claim before io.File.sync(_) { io.Folder.rename returned _ }
@@ -19,21 +29,12 @@ fn flush_names(files: io.Folder) {
     :failed(reason) => fail files.error("", reason)
   }
 
-  again.sync() catch e {
-    close_quietly(again)
-    if e.reason is not :invalid { fail e }
-  }
+  with_handle(again, folder => folder.sync()) catch io.Error { reason: :invalid, .. } {}
 }
 
 // `:invalid` is the answer of a disk that has no way to flush a folder.
 spec fn are_names_flushed() -> Bool {
   io.File.sync returned _ or io.File.sync failed io.Error { reason: :invalid, .. }
-}
-
-// A handle whose flush has failed also fails to close. If it were just dropped, the runtime would
-// say so on standard error, where the driver may print only its one line.
-fn close_quietly(take file: io.File) {
-  file.close() catch _ {}
 }
 
 // The new file gets the permissions of `replacing`.
@@ -42,13 +43,11 @@ fn write_flushed(files: io.Folder, name: Str, contents: [u8], replacing: Str? = 
   claim before io.File.sync(_) { io.File.add returned _ }
   claim if succeeds { io.File.sync returned _ }
 
-  file = files.create_new(name, replacing)
-  {
+  created = files.create_new(name, replacing)
+  with_handle(created, file => {
     file.add(contents)
     file.sync()
-  } catch e {
-    close_quietly(file)
-
+  }) catch e {
     // The first failure is the one to report, and the next opening deletes what this can't.
     files.remove(name, durable: false) catch _ {}
     fail e
@@ -60,15 +59,15 @@ fn append(files: io.Folder, record: journal.Record) {
   claim before io.File.sync(_) { io.File.add returned _ }
   claim if succeeds { io.File.sync returned _ }
 
-  file = files.open_to_write("journal", create: false)
-  end = file.size()
-  {
-    file.add(record.line())
-    file.sync()
-  } catch e {
-    // The record is cut off if possible. `resize` would refuse, after a failed flush.
-    _ = Disk.truncate_and_reopen(file.handle, end)
-    close_quietly(file)
-    fail e
-  }
+  with_handle(files.open_to_write("journal", create: false), file => {
+    end = file.size()
+    {
+      file.add(record.line())
+      file.sync()
+    } catch e {
+      // The record is cut off if possible. `resize` would refuse, after a failed flush.
+      _ = Disk.truncate_and_reopen(file.handle, end)
+      fail e
+    }
+  })
 }

@@ -113,14 +113,10 @@ fn rewrite_last_record(files: io.Folder, records: [u8]) {
 // Drops whatever follows the complete records, and flushes them. A new folder gets its journal
 // here.
 fn cut_journal(files: io.Folder, size: Size) {
-  file = files.open_to_write("journal")
-  {
+  with_handle(files.open_to_write("journal"), file => {
     if file.size() > size { file.resize(size) }
     file.sync()
-  } catch e {
-    close_quietly(file)
-    fail e
-  }
+  })
 }
 
 fn remove_stray_segments(files: io.Folder, names: [Text], catalog: Catalog) {
