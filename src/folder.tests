@@ -1,4 +1,5 @@
 import system { FakeDisk }
+import tasks
 import ./fake_disk { refusal_of }
 import ./samples { claim_of, journal_of, segment_of }
 
@@ -147,6 +148,20 @@ test "a merge's inputs are deleted only once its record is flushed" {
     expect folder.end_merge(file, record) fails io.Error { reason: :full, .. }
     expect contents_of("journal") == journal_of(["C 1 1 2 -"]) and io.exists("db/seg-1")
   }
+}
+
+test "a merge's write that fails leaves no file, even if the folder is moved meanwhile" {
+  (folder, _) = open("db")
+  file = folder.merge_file("m")
+  Disk.failing_syncs = 1
+  simulate(only: [], () => tasks.each_index(2, task => if task == 0 {
+    expect file.write("contents") fails io.Error { .. }
+  } else {
+    _ = tasks.sleep(1ms * each(0..10))
+    io.rename("db", "moved", durable: false)
+  }))
+
+  expect io.list_names("moved") == ["journal"]
 }
 
 test "a merge's file is compared to its end, and isn't intact if it can't be read" {

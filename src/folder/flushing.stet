@@ -37,21 +37,30 @@ spec fn are_names_flushed() -> Bool {
   io.File.sync returned _ or io.File.sync failed io.Error { reason: :invalid, .. }
 }
 
-// The new file gets the permissions of `replacing`.
+// Makes a commit's or the journal's temporary file, with the permissions of `replacing`, and
+// removes it again if it can't be filled.
 fn write_flushed(files: io.Folder, name: Str, contents: [u8], replacing: Str? = none) {
   claim before io.File.add(_, added) { added == contents }
   claim before io.File.sync(_) { io.File.add returned _ }
   claim if succeeds { io.File.sync returned _ }
 
   created = files.create_new(name, replacing)
-  with_handle(created, file => {
-    file.add(contents)
-    file.sync()
-  }) catch e {
+  fill(created, contents) catch e {
     // The first failure is the one to report, and the next opening deletes what this can't.
     files.remove(name, durable: false) catch _ {}
     fail e
   }
+}
+
+fn fill(take created: io.File, contents: [u8]) {
+  claim before io.File.add(_, added) { added == contents }
+  claim before io.File.sync(_) { io.File.add returned _ }
+  claim if succeeds { io.File.sync returned _ }
+
+  with_handle(created, file => {
+    file.add(contents)
+    file.sync()
+  })
 }
 
 fn append(files: io.Folder, record: journal.Record) {

@@ -1,4 +1,8 @@
 // The temporary file that holds a merge's output until the merge ends.
+//
+// It has one owner at a time. That's `MergeFile.write` until it returns, so a write that doesn't
+// finish leaves no file. After that it's the Index, which installs the file by `Folder.end_merge`
+// or gives it up by `Folder.discard`. Either owner deletes it only by `MergeFile.remove_from`.
 part of folder
 
 const piece_size = 65_536  // how much of a merge's file is read back at a time
@@ -28,18 +32,35 @@ pub fn MergeFile.is_in(self, path: Path) -> Bool {
   io.stat(path) is some(folder) and folder.is_same_file(@site.identity)
 }
 
-// A write that doesn't finish leaves no file, even if a panic stops it, so the name can be reused.
+// Whatever stops this, the name is left free for the next try. The next opening deletes a file that
+// can't be removed now.
 pub fn MergeFile.write(self, contents: [u8]) {
+  claim before io.File.add(_, added) { added == contents }
+  claim if succeeds { fill returned _ }
+  claim never uses io.Folder.remove except [MergeFile.remove_from]
+
   unfinished = Unfinished { file: self }
-  write_flushed(@site.open(), @name, contents)
+  files = @site.open()
+  fill(files.create_new(@name, none), contents) catch e {
+    @remove_from(files) catch _ {}  // Unlike the path, this still works if the folder has moved.
+    fail e
+  }
+
   unfinished.cancel_cleanup()
 }
 
-unique type Unfinished { file: MergeFile } cleanup try_to_remove(file)
+// A panic runs no `catch`, and closes the open folder, so this finds the folder again by its path.
+unique type Unfinished { file: MergeFile } cleanup remove_by_path(file)
 
-// The next opening deletes what this can't.
-fn try_to_remove(file: MergeFile) {
-  remove_unless_folder(file.site.open(), file.name) catch _ {}
+fn remove_by_path(file: MergeFile) {
+  file.remove_from(file.site.open()) catch _ {}
+}
+
+pub fn Folder.discard(self, written: MergeFile) { written.remove_from(@files) }
+
+// A subfolder that has the name isn't the index's to delete.
+fn MergeFile.remove_from(self, files: io.Folder) {
+  if files.stat(@name)?.kind is not some(:folder) { files.remove(@name, durable: false) }
 }
 
 // Says whether the file reads back as just these bytes. A link, or one that can't be read, doesn't.
@@ -72,10 +93,4 @@ fn has_contents(file: io.File, contents: [u8]) -> Bool {
   }
 
   true
-}
-
-pub fn Folder.discard(self, written: MergeFile) { remove_unless_folder(@files, written.name) }
-
-fn remove_unless_folder(files: io.Folder, name: Str) {
-  if files.stat(name)?.kind is not some(:folder) { files.remove(name, durable: false) }
 }
