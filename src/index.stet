@@ -14,7 +14,7 @@ import ./search
 import ./segment { Document }
 import ./suggestions { Suggestion }
 import ./words
-import ./workers { Job, Output, Ticket }
+import ./workers { Job, Ticket }
 
 pub table Refusal | word: Str {
   exists          | "exists"
@@ -365,23 +365,31 @@ pub fn Index.end_merge(edit self, name: Name) -> Merged {
   claim if fails Refusal(_) { identical(self, old self) }
   claim identical(@batch, old @batch)
 
-  record =
-    @catalog.merge_record((@merges.get(name) else fail Refusal.unknown).plan) else fail Refusal.full
-  merge = @remove_merge(name)
-  Output { segment: output, contents } = workers.finish(merge.ticket) else fail MergeUnwritten {}
-  if not @catalog.fits(record, output.value) { panic("a merge's inputs are as it found them") }
+  merge = @merges.get(name) else fail Refusal.unknown
+  record = @catalog.merge_record(merge.plan) else fail Refusal.full
+
+  // From here on, the merge is no longer open, however it ends.
+  ticket = @remove_merge(name).ticket
+  built = workers.finish(ticket) else fail MergeUnwritten {}
+  if not @catalog.fits(record, built.segment.value) {
+    panic("a merge's inputs are as it found them")
+  }
 
   file = @folder.merge_file(name)
-  if record.output is not none and not @folder.is_intact(file, contents.value) {
+  if record.output is not none and not @folder.is_intact(file, built.contents.value) {
     @folder.discard(file)
     fail MergeUnwritten {}
   }
 
   @folder.end_merge(file, record)
-  @catalog.apply_merge(record, output)
+  @catalog.apply_merge(record, built.segment)
   recount(edit @free, @catalog, record.inputs)
   if record.output is some(number) { recount(edit @free, @catalog, [number]) }
-  Merged { segment: record.output, claims: output.documents.size, purged: record.purged.size }
+  Merged {
+    segment: record.output,
+    claims: built.segment.documents.size,
+    purged: record.purged.size,
+  }
 }
 
 pub fn Index.drop_merge(edit self, name: Name) {

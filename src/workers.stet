@@ -17,22 +17,19 @@ pub data Job { plan: MergePlan, file: MergeFile }
 // Stands for a job that has been started. It's woken when the job is to stop, is put back or ends.
 pub type Ticket = tasks.Notify
 
-// `contents` is what the worker wrote, which is kept so that the file can be checked against it.
-pub data Output { segment: Frozen<Segment>, contents: Frozen<Text> }
+// A merged segment. `contents` is what the worker wrote, which is kept so that the file can be
+// checked against it. A segment without documents isn't written.
+pub data Built { segment: Frozen<Segment>, contents: Frozen<Text> }
 
-// A job that has failed or was stopped has left no file, and nor has one whose output is empty.
-type Outcome = built(Output) | failed
+// A job ends with none if it was stopped or couldn't write, and then it has left no file.
+type Stage = queued | running | stopping | ended(Built?)
 
-type Stage = queued | running | stopping | ended(Outcome)
+type Entry { job: Job, stage: Stage = :queued }
 
 // The sole right to do a job. However its holder ends, the job isn't left running.
 unique type Turn { ticket: Ticket, job: Job } cleanup Jobs.put_back(ticket)
 
-type Board {
-  stages: Map<Ticket, Stage> = Map(),
-  jobs: Map<Ticket, Job> = Map(),  // for the same tickets
-  queue: Deque<Ticket> = Deque(),
-}
+type Board { entries: Map<Ticket, Entry> = Map(), queue: Deque<Ticket> = Deque() }
 
 shared port Jobs = Board {
   add,
@@ -41,10 +38,11 @@ shared port Jobs = Board {
   ask_to_stop,
   is_stopping,
   is_taken,
+  has_ended,
   end,
   put_back,
   collect,
-  outputs,
+  merge_files,
 }
 
 default Jobs = Board {}
@@ -52,12 +50,12 @@ default Jobs = Board {}
 const job_added = tasks.Notify.new()
 
 fn Board.add(edit self, ticket: Ticket, take job: Job) {
-  @jobs[ticket] = job
+  @entries[ticket] = Entry { job }
   @enqueue(ticket)
 }
 
 fn Board.enqueue(edit self, ticket: Ticket) {
-  @stages[ticket] = :queued
+  @entries[ticket].stage = :queued
   @queue.push_back(ticket)
   job_added.wake_all()
 }
@@ -72,56 +70,62 @@ fn Board.claim_next(edit self) -> Turn? {
 
 // Returns none unless the job is queued.
 fn Board.claim_job(edit self, ticket: Ticket) -> Turn? {
-  if @stages.get(ticket) is not some(:queued) { return none }
-  @stages[ticket] = :running
-  Turn { ticket, job: @jobs[ticket] }
+  edit entry = @entries.get(ticket) else return none
+  if entry.stage is not :queued { return none }
+  entry.stage = :running
+  Turn { ticket, job: entry.job }
 }
 
 fn Board.ask_to_stop(edit self, ticket: Ticket) {
-  if not @stages.has(ticket) { return }
-  match @stages[ticket] {
-    :queued => @stages[ticket] = :ended(:failed)
-    :running => @stages[ticket] = :stopping
+  edit entry = @entries.get(ticket) else return
+  match entry.stage {
+    :queued => entry.stage = :ended(none)
+    :running => entry.stage = :stopping
     :stopping | :ended(_) => {}
   }
 
   ticket.wake_all()
 }
 
-fn Board.is_stopping(self, ticket: Ticket) -> Bool { @stages.get(ticket) is some(:stopping) }
-
-fn Board.is_taken(self, ticket: Ticket) -> Bool {
-  @stages.get(ticket) is some(:running | :stopping)
+fn Board.is_stopping(self, ticket: Ticket) -> Bool {
+  @entries.get(ticket) is some(entry) and entry.stage is :stopping
 }
 
-fn Board.end(edit self, ticket: Ticket, take outcome: Outcome) {
-  @stages[ticket] = :ended(outcome)
+fn Board.is_taken(self, ticket: Ticket) -> Bool {
+  @entries.get(ticket) is some(entry) and entry.stage is :running | :stopping
+}
+
+// A job that `stop_all_in` has already collected has ended too.
+fn Board.has_ended(self, ticket: Ticket) -> Bool {
+  entry = @entries.get(ticket) else return true
+  entry.stage is :ended(_)
+}
+
+fn Board.end(edit self, ticket: Ticket, take built: Built?) {
+  @entries[ticket].stage = :ended(built)
   ticket.wake_all()
 }
 
 // Gives up an unfinished job, for someone else to do unless it was asked to stop.
 fn Board.put_back(edit self, ticket: Ticket) {
-  match @stages[ticket] {
+  match @entries[ticket].stage {
     :running => @enqueue(ticket)
-    :stopping => @stages[ticket] = :ended(:failed)
+    :stopping => @entries[ticket].stage = :ended(none)
     :queued | :ended(_) => {}
   }
 
   ticket.wake_all()
 }
 
-// Returns the outcome and forgets the job, if it has ended. One that `stop_all_in` has already
-// collected counts as failed.
-fn Board.collect(edit self, ticket: Ticket) -> Outcome? {
-  if not @stages.has(ticket) { return :failed }
-  :ended(outcome) = copy @stages[ticket] else return none
-  @stages.swap_remove(ticket)
-  @jobs.swap_remove(ticket)
-  outcome
+// Forgets a job that has ended, and returns what it built. Only the first caller gets that.
+fn Board.collect(edit self, ticket: Ticket) -> Built? {
+  entry = try @entries.swap_remove(ticket)
+  :ended(built) = entry.stage else panic("the job has ended")
+  built
 }
 
-fn Board.outputs(self) -> Map<Ticket, MergeFile> {
-  Map.of_pairs(@jobs.map((ticket, job) => (ticket, job.file)))
+fn Board.merge_files(self) -> Map<Ticket, MergeFile> {
+  Map.of_pairs(@entries.map((ticket, entry) => (ticket, entry.job.file)))
 }
 
 // Runs `body` with the workers beside it. Without them, a job is only done when it's waited for.
@@ -138,50 +142,51 @@ pub fn start(take job: Job) -> Ticket {
   ticket
 }
 
-// Waits for the job, and returns its output, or none if that couldn't be written.
-pub fn finish(ticket: Ticket) -> Output? {
+// Waits for the job, or does it if no worker has it. Returns none if it was stopped or couldn't
+// write.
+pub fn finish(ticket: Ticket) -> Built? {
   // A cancel can't cut this short, or the job might write its file after its name had been freed.
-  outcome = tasks.uncanceled(forever, () => {
-    loop {
-      if Jobs.claim_job(ticket) is some(turn) { run(turn) }
-      if Jobs.collect(ticket) is some(ended) { return ended }
-      _ = ticket.wait_until(forever, () => not Jobs.is_taken(ticket))
-    }
-  })
+  tasks.uncanceled(
+    forever,
+    () => while not Jobs.has_ended(ticket) {
+      if Jobs.claim_job(ticket) is some(turn) {
+        run(turn)
+      } else {
+        _ = ticket.wait_until(forever, () => not Jobs.is_taken(ticket))
+      }
+    },
+  )
 
-  match outcome {
-    :built(output) => output
-    :failed => none
-  }
+  Jobs.collect(ticket)
 }
 
 // Like `finish`, but stops the job if it hasn't begun to write.
-pub fn stop(ticket: Ticket) -> Output? {
+pub fn stop(ticket: Ticket) -> Built? {
   Jobs.ask_to_stop(ticket)
   finish(ticket)
 }
 
 // Stops and forgets every job that writes in this folder. The caller has to delete their files.
 pub fn stop_all_in(path: Path) {
-  for ticket, file in Jobs.outputs() {
+  for ticket, file in Jobs.merge_files() {
     if file.is_in(path) { _ = stop(ticket) }
   }
 }
 
 // Does the job, unless it's asked to stop or this task is canceled before the output is built.
 fn run(take turn: Turn) {
-  output = build(turn.ticket, turn.job.plan) else return
+  built = build(turn.ticket, turn.job.plan) else return
 
   // A write that a cancel cut short couldn't be told from a fault of the disk.
-  Jobs.end(turn.ticket, tasks.uncanceled(forever, () => write(turn.job, output)))
+  Jobs.end(turn.ticket, tasks.uncanceled(forever, () => write(turn.job, built)))
   turn.cancel_cleanup()
 }
 
-fn build(ticket: Ticket, plan: MergePlan) -> Output? {
+fn build(ticket: Ticket, plan: MergePlan) -> Built? {
   tasks.cancel_when(
     () => cores.compute(() => {
       segment = plan.build()
-      Output { contents: Frozen.of(segment.encode()), segment: Frozen.of(segment) }
+      Built { contents: Frozen.of(segment.encode()), segment: Frozen.of(segment) }
     }),
     () => {
       _ = ticket.wait_until(forever, () => Jobs.is_stopping(ticket))
@@ -189,10 +194,10 @@ fn build(ticket: Ticket, plan: MergePlan) -> Output? {
   )
 }
 
-fn write(job: Job, output: Output) -> Outcome {
+fn write(job: Job, built: Built) -> Built? {
   if not job.plan.is_output_empty() {
-    job.file.write(output.contents.value) catch io.Error(_) { return :failed }
+    job.file.write(built.contents.value) catch io.Error(_) { return none }
   }
 
-  :built(output)
+  built
 }
