@@ -244,7 +244,7 @@ pub fn Index.search(self, query: Query) -> List<Str> {
 
 // Returns the commonest words of the committed claims that begin with the text's last word (R19).
 pub fn Index.suggest(self, text: Str) -> List<Suggestion> uses nothing {
-  claim if words.words_in(text, :current).last() is some(prefix) {
+  claim if words.words_in(text).last() is some(prefix) {
     @catalog.are_suggestions(result, prefix)
   } else {
     result.is_empty()

@@ -24,7 +24,7 @@ spec fn has_term_at(document: Document, term: Term, position: Int) -> Bool {
   if term.is_prefix {
     document.has_prefix_at(term.word, position)
   } else {
-    document.has_word_at(term.word, position, :current)
+    document.has_word_at(term.word, position)
   }
 }
 

@@ -11,18 +11,20 @@ import ./words { Rule }
 
 pub data Document { number: Int, content: Claim }
 
-pub spec fn Document.has_word_at(self, word: Str, position: Int, rule: Rule) -> Bool {
-  words.words_in(@content.text, rule).get(position) == some(word.bytes)
+spec fn is_word_at(text: Str, word: Str, position: Int, rule: Rule) -> Bool {
+  words.words_by(text, rule).get(position) == some(word.bytes)
+}
+
+pub spec fn Document.has_word_at(self, word: Str, position: Int) -> Bool {
+  is_word_at(@content.text, word, position, :current)
 }
 
 pub spec fn Document.has_word(self, word: Str) -> Bool {
-  any position: Int { @has_word_at(word, position, :current) }
+  any position: Int { @has_word_at(word, position) }
 }
 
 pub spec fn Document.has_prefix_at(self, prefix: Str, position: Int) -> Bool {
-  any word: Text {
-    word.starts_with(prefix) and @has_word_at(word, position, :current)
-  }
+  any word: Text { word.starts_with(prefix) and @has_word_at(word, position) }
 }
 
 pub type Segment {
@@ -56,7 +58,7 @@ spec fn indexes(
         is_posted(postings, word, row, position)
           == (is_earlier(row, position, end_row, end_position)
             and 0 <= row < documents.size
-            and documents[row].has_word_at(word, position, rule))
+            and is_word_at(documents[row].content.text, word, position, rule))
       }
     }
   }
@@ -64,7 +66,7 @@ spec fn indexes(
 
 spec fn counts_words(counts: [Size], documents: [Document], rule: Rule) -> Bool {
   counts.size == documents.size and every row, document in documents {
-    counts[row] == words.words_in(document.content.text, rule).size
+    counts[row] == words.words_by(document.content.text, rule).size
   }
 }
 
@@ -105,7 +107,7 @@ fn index_words(documents: [Document], rule: Rule) -> (Map<Text, Postings>, List<
     invariant counts_words(counts, documents[..row], rule)
 
     folded = words.fold(document.content.text, rule)
-    spec all = words.words_in(document.content.text, rule)
+    spec all = words.words_by(document.content.text, rule)
     var position = 0
     for word in words.Runs(folded, rule) {
       invariant position >= 0 and every _, entry in postings { entry.ends_before(row, position) }

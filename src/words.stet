@@ -7,14 +7,17 @@ import unicode/forms
 type TablesVersion = Text where it == "17.0.0"
 pub const tables_version: TablesVersion = unicode.version
 
-// `current` is R11. `legacy` is the rule that it replaced, which only checks format 1's files.
+// `current` is R11. `legacy` is the rule that it replaced, and only segment/formats.stet asks
+// for it, to check a file in format 1.
 pub type Rule = current | legacy
 
 // What a character is to R11's step 4.
 type Role = in_run | alone | separator
 
 // The words of a text, as the spec has them.
-pub spec fn words_in(text: Str, rule: Rule) -> [[u8]] {
+pub spec fn words_in(text: Str) -> [[u8]] { words_by(text, :current) }
+
+pub spec fn words_by(text: Str, rule: Rule) -> [[u8]] {
   opaque
   runs_in(folded_form(text, rule), rule)
 }
@@ -173,12 +176,12 @@ fn decode(bytes: [u8], at: Int) -> (Char, Size)? {
   bytes.decode_char(at)
 }
 
-pub fn split(text: Str, rule: Rule = :current) -> List<Text> {
-  claim result.map(word => word.bytes) == words_in(text, rule)
+pub fn split(text: Str) -> List<Text> {
+  claim result.map(word => word.bytes) == words_in(text)
 
-  folded = fold(text, rule)
+  folded = fold(text)
   var words = List<Text>()
-  for word in Runs(folded, rule) { words.push(word) }
+  for word in Runs(folded) { words.push(word) }
   words
 }
 

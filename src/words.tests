@@ -1,13 +1,22 @@
 import crc
 
-test "ASCII is read alike by both rules" {
-  rule = each(Rule.all)
-  expect split("COVID-19 is  5G!", rule) == ["covid", "19", "is", "5g"]
-  expect split("don't_stop", rule) == ["don", "t", "stop"]
-  expect split(" ?! @[`\{/: ", rule).is_empty()
+fn legacy_words(text: Str) -> List<Text> {
+  folded = fold(text, :legacy)
+  var found = List<Text>()
+  for word in Runs(folded, :legacy) { found.push(word) }
+  found
 }
 
-expect split("ÉCOLE\u{a0}x—y z", :legacy) == ["École\u{a0}x—y", "z"]
+test "ASCII is read alike by both rules" {
+  (text, expected) = each<(Str, List<Text>)>(
+    ("COVID-19 is  5G!", ["covid", "19", "is", "5g"]),
+    ("don't_stop", ["don", "t", "stop"]),
+    (" ?! @[`\{/: ", []),
+  )
+  expect split(text) == expected and legacy_words(text) == expected
+}
+
+expect legacy_words("ÉCOLE\u{a0}x—y z") == ["École\u{a0}x—y", "z"]
 expect split("ÉCOLE\u{a0}x—y z") == ["ecole", "x", "y", "z"]
 
 test "what's dropped doesn't separate, and its neighbors aren't dropped" {
