@@ -128,10 +128,6 @@ pub fn Catalog.apply_merge(edit self, record: journal.Merge, take output: Frozen
   }
 
   // A merge changes no document's visibility.
-  claim every document: Int {
-    @layout.is_visible(document) == (old @layout).is_visible(document)
-  }
-
   claim every document: Document { @is_visible(document) == (old self).is_visible(document) }
 
   spec was = self

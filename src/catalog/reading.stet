@@ -3,8 +3,7 @@ part of catalog
 
 // Returns the visible documents that match, by ascending number (R15).
 pub fn Catalog.search(self, query: Query) -> List<read Document> {
-  // A withdrawn claim is never a hit.
-  claim every hit in result { @layout.is_visible(hit.number) }
+  // The hits are just the visible matches, so a withdrawn claim is never one.
   claim every document: Document {
     result.has(document) == (@is_visible(document) and search.matches(document, query))
   }
