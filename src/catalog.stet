@@ -44,14 +44,14 @@ fn add_places(
   dead: Set<Int>,
 ) -> Size {
   claim result == count_visible(segment, dead)
-  claim has_added(places, old places, number, segment, segment.documents.size, dead)
+  claim has_placed_rows(places, old places, number, segment, segment.documents.size, dead)
   claim (places.size == old places.size + result)
     == are_new(old places, segment, segment.documents.size, dead)
 
   var visible = 0
   for row, document in segment.documents {
     invariant visible == segment.documents[..row].count(each => not dead.has(each.number))
-    invariant has_added(places, old places, number, segment, row, dead)
+    invariant has_placed_rows(places, old places, number, segment, row, dead)
     invariant places.size <= old places.size + visible
     invariant (places.size == old places.size + visible) == are_new(old places, segment, row, dead)
 

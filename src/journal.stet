@@ -16,7 +16,7 @@ pub spec fn Commit.leads(self, before: Layout, after: Layout) -> Bool {
     and after.used.commit == @number
     and after.used.document == before.used.document + @count
     and (@segment is none) == (@count == 0)
-    and has_added(@segment, before, after)
+    and takes_next_number(@segment, before, after)
     and is_writable(@dead)
     and (every number: Int {
       after.segments.has(number) == (before.segments.has(number) or @segment == number)
@@ -29,7 +29,7 @@ pub spec fn Commit.leads(self, before: Layout, after: Layout) -> Bool {
 pub spec fn Merge.leads(self, before: Layout, after: Layout) -> Bool {
   after.used.commit == before.used.commit
     and after.used.document == before.used.document
-    and has_added(@output, before, after)
+    and takes_next_number(@output, before, after)
     and @inputs.size > 0
     and is_writable(@inputs)
     and is_writable(@purged)
@@ -52,7 +52,8 @@ pub spec fn Snapshot.describes(self, state: Layout) -> Bool {
     and every document: Int { @dead.has(document) == state.dead.has(document) }
 }
 
-spec fn has_added(segment: Int?, before: Layout, after: Layout) -> Bool {
+// A new segment takes the next number, and with no new segment none is used.
+spec fn takes_next_number(segment: Int?, before: Layout, after: Layout) -> Bool {
   if segment is some(number) {
     number == before.used.segment + 1 and after.used.segment == number
   } else {

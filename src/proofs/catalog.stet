@@ -45,7 +45,7 @@ spec fn lacks_id(segment: Segment, count: Int, id: Str, dead: Set<Int>) -> Bool 
 }
 
 // Says whether `now` is `before` with the visible IDs of the first `count` rows pointed to them.
-spec fn has_added(
+spec fn has_placed_rows(
   now: Map<Text, Place>,
   before: Map<Text, Place>,
   number: Int,
