@@ -109,8 +109,6 @@ pub spec fn Replay.describes(self, state: Layout) -> Bool {
 
 pub data Damaged {}
 
-const kind_at = 9  // where a record's letter is, after its CRC and a space
-
 pub fn replay(journal: [u8]) -> Replay {
   var state = Replay {}
   while journal[state.size..].cut('\n') is (line, some(_)) {
@@ -126,26 +124,37 @@ pub fn replay(journal: [u8]) -> Replay {
     state.size += line.size + 1
   }
 
-  // A checkpoint is renamed into place whole, so no kill can tear it.
-  if state.size == 0 and journal.get(kind_at) == 'S' { fail Damaged {} }
-  if has_changed_lf(journal[state.size..]) { fail Damaged {} }
+  if not is_torn(journal[state.size..], is_first: state.size == 0) { fail Damaged {} }
   state
 }
 
-// Says whether the bytes are a record with another byte for its LF. A kill can leave out the LF,
-// and a power cut can leave a zero for it, so those records are only torn.
+const kind_at = 9  // where a record's letter is, after its CRC and a space
+
+// Says whether the bytes after the last LF count as a torn write, which is ignored. They do unless
+// they show that no kill or power cut left them (R16). `is_first` says that no record precedes
+// them.
+fn is_torn(tail: [u8], is_first: Bool) -> Bool {
+  // A checkpoint is renamed into place whole, so no kill can tear it.
+  is_cut_checkpoint = is_first and tail.get(kind_at) == 'S'
+  not is_cut_checkpoint and not has_changed_lf(tail)
+}
+
+// Says whether the bytes are a record with another byte for its LF.
 fn has_changed_lf(tail: [u8]) -> Bool {
   last = tail.last() else return false
-  last != 0 and is_record(tail[..tail.size - 1]) and not is_record(tail)
+
+  // A power cut can leave a zero for the LF.
+  if last == 0 { return false }
+
+  // A kill can leave a whole record without its LF. By chance, its CRC may be right without its
+  // last digit too, and that digit mustn't then be taken for a changed LF.
+  is_record(tail[..tail.size - 1]) and not is_record(tail)
 }
 
-// Says whether the line has a right CRC and form, whatever records come before it.
 fn is_record(line: [u8]) -> Bool {
-  record = parse_line(line) catch Damaged(_) { return false }
-  if record is :commit(commit) { commit.is_well_formed() } else { true }
+  _ = parse_line(line) catch Damaged(_) { return false }
+  true
 }
-
-fn Commit.is_well_formed(self) -> Bool { (@segment is none) == (@count == 0) }
 
 fn Replay.of(snapshot: Snapshot) -> Replay {
   claim every state: Layout {
@@ -165,7 +174,6 @@ fn Replay.apply_commit(edit self, commit: Commit) {
   }
 
   if @used.commit.checked_add(1) != commit.number { fail Damaged {} }
-  if not commit.is_well_formed() { fail Damaged {} }
 
   @used.commit += 1
   @used.document = @used.document.checked_add(commit.count) else fail Damaged {}
@@ -212,18 +220,24 @@ fn Replay.add_segment(edit self, number: Int) {
   @segments.add(number)
 }
 
+// Checks the line's CRC and all of its form. It's left to `replay` whether the record can follow
+// those before it, such as whether a merge has live inputs.
 fn parse_line(line: [u8]) -> Record {
   text = line.utf8() else fail Damaged {}
   (stated, some(payload)) = text.cut(' ') else fail Damaged {}
   if stated != checksum(payload) { fail Damaged {} }
 
   match payload.split(' ').list() {
-    ["C", number, segment, count, dead] => :commit(Commit {
-      number: parse_positive(number),
-      segment: parse_optional(segment),
-      count: parse_number(count),
-      dead: parse_list(dead),
-    })
+    ["C", number, segment, count, dead] => {
+      commit = Commit {
+        number: parse_positive(number),
+        segment: parse_optional(segment),
+        count: parse_number(count),
+        dead: parse_list(dead),
+      }
+
+      if commit.is_well_formed() { :commit(commit) } else { fail Damaged {} }
+    }
     ["M", output, inputs, purged] => :merge(Merge {
       output: parse_optional(output),
       inputs: parse_list(inputs),
@@ -240,6 +254,16 @@ fn parse_line(line: [u8]) -> Record {
     })
     else => fail Damaged {}
   }
+}
+
+// A commit has a segment exactly when it adds claims.
+fn Commit.is_well_formed(self) -> Bool {
+  // No true record is refused for this.
+  claim every before: Layout {
+    every after: Layout { result or not @leads(before, after) }
+  }
+
+  (@segment is none) == (@count == 0)
 }
 
 fn parse_number(field: Str) -> Number { decimals.parse(field) else fail Damaged {} }

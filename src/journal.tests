@@ -52,7 +52,7 @@ test "a snapshot of any counters reads back" (used: Counters) {
   expect replay(Record.snapshot(Snapshot { used, segments: [], dead: [] }).line()).used == used
 }
 
-test "any record reads back, with its lists in order" (
+test "any record reads back with its lists in order, unless its SEG and COUNT disagree" (
   number: Positive,
   segment: Positive?,
   used: Counters,
@@ -60,8 +60,15 @@ test "any record reads back, with its lists in order" (
   other_numbers: Set<Positive>,
 ) {
   (first, second) = (some_numbers.map(n => Int(n)), other_numbers.map(n => Int(n)))
-  commit = Commit { number, segment, count: used.document, dead: first }
-  expect read_back(:commit(commit)) == :commit(Commit { ..commit, dead: first.sorted() })
+  for count in [used.document, 0, 1] {
+    commit = Commit { number, segment, count, dead: first }
+    if (segment is none) == (count == 0) {
+      expect read_back(:commit(commit)) == :commit(Commit { ..commit, dead: first.sorted() })
+    } else {
+      expect read_back(:commit(commit)) fails Damaged {}
+    }
+  }
+
   expect read_back(:merge(Merge { output: segment, inputs: first, purged: second }))
     == :merge(Merge { output: segment, inputs: first.sorted(), purged: second.sorted() })
   expect read_back(:snapshot(Snapshot { used, segments: first, dead: second }))
@@ -118,6 +125,11 @@ test "bytes are still torn if they're a record and two more, or have a wrong CRC
     "1234abcd C 4 - 0 3*",
   )
   expect replay(sample() + torn) == replay(sample())
+}
+
+test "a changed LF is damage even if the record couldn't follow the earlier ones" {
+  record = journal_of([each("C 9 - 0 3", "M 4 - -", "S 3 4 4 3 2")])
+  expect replay(sample() + record.replace("\n", "*")) fails Damaged {}
 }
 
 test "a record that has the wrong form is damage" {
