@@ -192,7 +192,6 @@ proof fn ascii_is_only_lowered(text: Str) {
   if not text.is_ascii() { return }
   forms.form_matches_spec(:nfd, text)
   ascii_folds_by_byte(text.bytes)
-  prove every code in utf8_chars(text) { 0 <= code < 128 }
   prove every code in 0..128 { is_kept(code) }
   prove utf8_chars(text).filter(code => is_kept(code)) == utf8_chars(text)
 }

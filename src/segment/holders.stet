@@ -24,9 +24,7 @@ pub fn Segment.add_holders(self, prefix: Str, dead: Set<Int>, edit counts: Map<T
     matching.has(word) == (@postings.has(word) and word.starts_with(prefix))
   }
 
-  prove every word: Text { @postings.has(word) or holders(@documents, word, dead) == 0 } by {
-    rows_hold_word(self, word)
-  }
+  prove every word: Text { @postings.has(word) or holders(@documents, word, dead) == 0 }
 
   for at, word in matching {
     invariant every w: Text {
