@@ -1,12 +1,16 @@
 # Segmented claim phrase index
 
-Stores fact checkers' claims with their verdicts in a folder, and searches them by Boolean, phrase
-and proximity queries. A withdrawn claim is never shown again, even if its segment was being merged
-or the process is killed. SPEC.md has the operations and the files, and NOTES.md has the choices
-that it left open.
+This program keeps fact checkers' claims, each with its verdict, in a folder, and searches them by
+words, phrases and nearness. A claim that has been withdrawn is never shown again, even if the index
+was being merged at the time or the process is killed.
+
+It's a library, and a command called the driver that offers all of it. SPEC.md gives the exact rules
+and the files' formats, and NOTES.md gives the rules that SPEC.md leaves out.
 
 ## Running it
-`stet build` writes the driver to tmp/main. It takes a folder, and answers one operation a line.
+`stet build` writes the driver to tmp/main. It takes a folder, which it makes if that's absent. It
+reads one operation from each line of its input, and prints one reply for each. Run this where there
+is no `db` yet:
 
     tmp/main db <<'END'
     add c1 false The moon landing was faked
@@ -20,9 +24,67 @@ that it left open.
     search NOT verdict:mixed
     END
 
-The two searches reply `hits 2 c1 c2` and `hits 1 c2`.
+It replies:
 
-The engine is the library in src/index.stet, with a method for each operation but `words`, which is
+    pending
+    pending
+    committed 1
+    hits 2 c1 c2
+    merging m 1
+    pending
+    committed 2
+    merged 2 claims 2 purged 0
+    hits 1 c2
+
+A change is pending until it's committed, and only then can a search see it. Each commit that adds
+claims writes them to a new file, called a *segment*, and a *journal* records which segments are in
+use and which claims are withdrawn. A *merge* joins segments in the background, and purges the claims
+that had been withdrawn when it began. Above, `c1` is withdrawn during the merge, so the new segment
+still stores it, but no search finds it. A claim is *visible* if it's committed and not withdrawn.
+
+### Operations
+| Operation | What it does | Its reply |
+|-|-|-|
+| `add ID VERDICT TEXT` | Queues a new claim. | `pending` |
+| `retract ID` | Queues a claim's withdrawal. | `pending` |
+| `revise ID VERDICT TEXT` | Queues a claim's replacement. | `pending` |
+| `commit` | Saves all the pending changes at once. | `committed N`, or `nothing` |
+| `rollback` | Drops the pending changes. | `rolled back` |
+| `search QUERY` | Lists the claims that match, oldest first. | `hits N ID …` |
+| `show ID` | Shows one claim. | `claim ID VERDICT TEXT` |
+| `words TEXT` | Shows how a text is split into words. | `words N WORD …` |
+| `suggest TEXT` | Completes the text's last word. | `suggestions N WORD:COUNT …` |
+| `segments` | Lists the segments, and counts their claims. | `segments S:VISIBLE/STORED …` |
+| `merge begin NAME [S …]` | Begins to merge those segments, or else the two smallest free ones. | `merging NAME S …` |
+| `merge end NAME` | Waits for the merge, and puts its segment in use. | `merged S claims C purged P` |
+| `merge drop NAME` | Abandons the merge. | `dropped NAME` |
+| `checkpoint` | Shortens the journal. | `checkpointed` |
+
+An ID or a NAME has 1 to 64 lower-case letters, digits and hyphens. A VERDICT is `true`, `false`,
+`mixed` or `unproven`. A TEXT or a QUERY is the rest of the line, and may have up to 65,536 bytes.
+
+An operation that's refused gets a reply such as `error unknown`, and the driver goes on. At the end
+of its input, it drops any pending changes and open merges, and exits with 0. It exits with 2 for
+wrong arguments, 3 for a damaged folder, 4 if the disk fails, and 5 if another driver has the folder.
+
+### Queries
+| Query | It finds the claims that |
+|-|-|
+| `moon` | have that word. |
+| `vaccin*` | have a word that begins with `vaccin`. |
+| `"moon landing"` | have those words together, in that order. |
+| `cuts NEAR/1 state` | have both, in either order, with at most one word between. |
+| `cuts BEFORE/1 state` | have both, in that order, with at most one word between. |
+| `verdict:false` | have that verdict. |
+| `tax cuts`, or `tax AND cuts` | match both sides. |
+| `tax OR moon` | match either side. |
+| `NOT tax` | don't match. |
+
+`NOT` binds most tightly and `OR` least, and parentheses group, up to 100 deep. Each side of `NEAR`
+or `BEFORE` is a word or a phrase, and the gap may be from 0 to 1000.
+
+### The library
+The library is src/index.stet. It has a method for each operation but `words`, which is
 `words.split`:
 
     import ./claims { Claim }
@@ -44,14 +106,15 @@ An Index can't be copied, and a folder has one at a time. After opening a folder
 with its earlier Index but close it. Indexes on other folders may be nested or run side by side, with
 one `run_beside` or several. A merge that's still open when its workers stop can be ended later.
 
+In the library, a time limit counts as a disk failure. If `tasks.limit_waits` runs out while `commit`
+or `end_merge` is writing, every later commit and merge fails until the folder is reopened, which
+drops the pending changes.
+
+### Size and speed
 The index is held in memory. A million claims of 20 words took about 6 s to add, 5 s to open and
 700 MB to hold. Merging them all took 6 s and 1.7 GB. **Running out of memory ends the driver,** even
 in a merge, as a kill would. It exits with 101 and prints a stack trace. The folder still opens, with
 all that was acknowledged.
-
-In the library, a time limit counts as a disk failure. If `tasks.limit_waits` runs out while `commit`
-or `end_merge` is writing, every later commit and merge fails until the folder is reopened, which
-drops the pending changes.
 
 ## How words are read
 Case, accents, curly quotes and soft hyphens don't hide a word, so `election` finds
@@ -79,6 +142,7 @@ None of these gives an error.
   `tax OR moon` asks for `tax` and the phrase `"or moon"`. In the library, a line break does the same.
 - **`-` doesn't negate.** `tax -cuts` means `tax cuts`. Write `tax NOT cuts`.
 - **`NOT $ cuts` means `NOT cuts`.** A run without words is skipped, so its `NOT` goes to what follows.
+- **A query's time has no limit.** A very long one can take minutes on a large index.
 
 ## Suggesting words
 `suggest TEXT` completes TEXT's last word, for a search box. It lists up to ten words, commonest
@@ -124,117 +188,122 @@ first, each with the number of claims that hold it, so `suggest new vacc` might 
 - **The library takes no lock, and heeds none.** Its callers have to keep to one process, with no
   driver beside it. Even opening a folder that another process is using can undo that one's commits.
 - **The folder's mode is what keeps an index private.** New segments get default permissions.
-- **A query's time has no limit.** A very long one can take minutes on a large index.
 - **After `storage`, make room before reopening.** Opening saves a record whose flush had failed by
   copying the journal. With no room for that, a power cut may still lose that record and those after
   it, and the folder may then be refused.
 
 ## What's proved
-These hold for every call of the library that returns, so long as nothing else changes the folder's
-files. That no call panics is only tested, and so is the driver's reading of lines and writing of
-replies. R1 to R20 and P1 to P7 are SPEC.md's rules and promises.
+`stet prove` proves these for every call of the library that returns, so long as nothing else changes
+the folder's files. That no call panics is only tested, and so is the driver's reading of lines and
+writing of replies.
 
-**Searching** (src/index.stet, search.stet, segment.stet, words.stet)
+### Searching
 - Given a parsed query, a search returns every visible claim that matches, once each and oldest
-  first, and nothing else. Matching is R11, R14, R15 and R12's prefixes, stated on the claim's own
-  text and verdict, so it's the same for either format. Parsing the query, including which words
-  are prefixes, is only tested. The toolchain's Unicode tables are taken as given.
+  first, and nothing else. That covers phrases, prefixes, `NEAR` and `BEFORE`. Matching is stated on
+  the claim's own text and verdict, so it's the same in either format of segment. Parsing the query,
+  including which words are prefixes, is only tested.
 - Making one of a parsed phrase's words a prefix loses no claim that the phrase matched, and none of
   its occurrences.
-- `words.split` gives exactly R11's words, even by its shortcut for plain ASCII.
-- **P2 and P3** (src/positions.stet). Phrase starts and proximity are exactly as R14 says, and the
-  lists that a search passes to P2 are always ascending.
+- `words.split` gives exactly the words that SPEC.md defines, even by its shortcut for plain ASCII.
+  The toolchain's Unicode tables are taken as given.
 - `show` gives the visible claim that has the ID, and refuses if there's none. No ID is visible twice.
-- `segments` gives each live segment once, in order, with its true counts (src/catalog.stet).
+- The catalog's answer to `segments` has each segment in use once, in order, with its true counts.
 
-**Suggesting** (src/index.stet, catalog.stet, segment.stet, suggestions.stet)
-- Every word that `Index.suggest` lists begins with the text's last word, and none is listed twice.
-  A text without words gets none.
+### Suggesting
+- Every word that's suggested begins with the text's last word, and none is listed twice. A text
+  without words gets none.
 - Each count is the number of visible claims whose text has the word, and a word that only withdrawn
   claims hold is never listed.
-- There are at most ten, in R19's order. A candidate is left out only if ten are listed that all
-  come before it.
-- It changes nothing: the compiler checks that it only reads the index, and uses no file.
+- There are at most ten, with the highest count first and ties in byte order. A word is left out only
+  if ten are listed that all come before it.
+- Suggesting changes nothing. The compiler checks that it only reads the index, and uses no file.
 
-**Changing** (src/index.stet, catalog.stet)
-- `add`, `retract` and `revise` are refused exactly when R2 says, and change only their own ID.
-- A commit that succeeds makes the claims just what the pending changes said. The documents that it
-  hides are those of the retracted IDs. That additions are numbered in queue order, and when a
-  commit is `nothing` or `full`, are only tested.
+### Changing claims
+- `add` is refused exactly when the ID is present, and `retract` and `revise` exactly when it's
+  absent, counting the pending changes. Each changes only its own ID.
+- A commit that succeeds makes the claims just what the pending changes said, and hides only those
+  that were retracted or revised. That additions are numbered in the order of the queue, and when a
+  commit gets `nothing` or `error full`, are only tested.
 - While an index is open, nothing but a commit changes which claims are visible, or their verdicts,
   texts or order. So no merge or checkpoint brings back a withdrawn claim. That it stays withdrawn
-  after a restart or a kill is tested (P6), and only the parts under "Saving and reopening" are proved.
-- A call that the engine refuses changes nothing in memory. Which word it's refused with is only
+  after a restart or a kill is tested, and only the parts under "Saving and reopening" are proved.
+- A call that the library refuses changes nothing in memory. Which word it's refused with is only
   tested.
 
-**Merging** (src/layout.stet, choice.stet, catalog.stet, index.stet)
-- **P1.** The step that puts a merge in place in memory accepts exactly the valid merges. It leaves
-  the same documents visible, takes only the purged ones out of the dead set, and leaves the other
-  segments alone. No document is ever in two segments.
-- **P4.** If no segments are listed, `merge begin` takes the two with the fewest visible claims that
-  aren't already being merged. Ties go to the lower number.
-- `merge begin` succeeds exactly when R8 says, and open merges never share a segment.
-- A merge is planned to purge just the documents that were withdrawn when it began, and building
+### Merging
+- `merge begin` succeeds exactly when its name isn't open, and its segments are all different, in
+  use, and in no other merge. So open merges never share a segment.
+- If no segments are listed, it takes the two free ones with the fewest visible claims, and ties go
+  to the lower number. It's refused if there aren't two.
+- A merge is planned to purge just the claims that had been withdrawn when it began, and building
   that plan keeps all the others unchanged.
-- A merge that has an output is recorded, and its inputs are deleted, only after its file has been
+- Given a fresh segment number, the step that puts a merge in place in memory accepts it exactly when
+  it has inputs, all different and in use, and it purges only withdrawn claims that they hold. The
+  same claims stay visible, only the purged ones stop being listed as withdrawn, and the other
+  segments are left alone. No stored claim is ever in two segments.
+- A merge that makes a segment is recorded, and its inputs are deleted, only after its file has been
   read back and has matched, in every byte, what the worker reports having written.
-- The worker that carries out the plan is only tested, though its output in memory is checked as
-  below. When `merge end` succeeds, and the numbers in its reply, are only tested too.
+- The worker that carries out the plan is only tested, though what it builds is checked as below.
+  When `merge end` succeeds, and the numbers in its reply, are only tested too.
 
-**Saving and reopening** (src/folder.stet, journal.stet, catalog.stet)
-- Each commit's and merge's record, and each checkpoint, is a true account of the state in memory.
-  Replaying that record succeeds, and gives the same counters, live segments and dead set.
+### Saving and reopening
+- The journal's record of each commit, merge and checkpoint is a true account of the state in memory.
+  Replaying that record succeeds, and gives the same counters, segments and withdrawn claims.
 - If opening reads back that state and the same segments, it accepts them, and the same claims are
   visible.
-- Opening's last check refuses exactly these: a document or segment number that hasn't been given
-  out, a document in two segments, a dead document in none, and an ID that's visible twice.
+- Opening's last check refuses exactly these: a claim or a segment whose number hasn't been given
+  out, a stored claim in two segments, a withdrawn claim in none, and an ID that's visible twice.
 - Those three start from records and segments that have already been read. Reading the files is only
   tested: both that they read back as they were written, and that a damaged journal is refused, such
-  as one with a wrong CRC or a missing commit.
+  as one with a wrong checksum or a missing commit.
 - A commit's segment is written, flushed and renamed before its record is appended. A commit or a
   merge succeeds only once its record is flushed, and a merge deletes its inputs only after that.
 - Once a commit, a checkpoint or the recording of a merge has failed to write, none of them writes
-  again until the folder is reopened. A worker's failure changes no claim or live segment.
-- The driver reads the journal and the segments only once it has locked the folder (src/main.stet).
-  One that finds it locked stops without recovering it. That the lock keeps others out until the
-  driver ends is only tested.
+  again until the folder is reopened. A worker's failure changes no claim or segment in use.
+- The driver reads the journal and the segments only once it has locked the folder. One that finds it
+  locked stops without recovering it. That the lock keeps others out until the driver ends is only
+  tested.
 - Opening cuts and deletes nothing until its checks have passed, so a folder that it finds damaged is
   left as it was. It never deletes a segment numbered above the journal's next number.
-- Only tested: that opening refuses a folder with such a segment or a torn checkpoint, which other
-  files it deletes, the names that files are written under, and what a disk keeps in a crash.
+- It's only tested that opening refuses a folder with such a segment or a torn checkpoint. So are the
+  other files that it deletes, the names that files are written under, and what a disk keeps in a
+  crash.
 
 ## What's checked as it runs
-- On opening, each live segment is indexed afresh from its claims, and has to give the file's bytes
+- On opening, each segment in use is indexed afresh from its claims, and has to give the file's bytes
   in the file's format. That sound files in format 1 pass this is only tested.
-- Before a merge is recorded, its output in memory has to hold just the documents that P1 keeps, each
-  as it is in the inputs, or the program panics. The proofs about `merge end` rest on that check.
-  That a right output passes it is only tested.
-- The driver can't touch a file outside FOLDER (package.stet). Before a worker writes, it checks
-  that FOLDER is still the folder that was opened.
+- Before a merge is recorded, the segment that it built has to hold just the claims that it should
+  keep, each as it is in the inputs, or the program panics. The proofs about `merge end` rest on that
+  check. That a right segment passes it is only tested.
+- The driver can't touch a file outside FOLDER, by the limits in package.stet. Before a worker
+  writes, it checks that FOLDER is still the folder that was opened.
 
 ## What's only tested
-- **P5.** Replies agree with a model that scans a list, over random sessions with reopenings,
-  prefixes, suggestions and both formats.
-- **P6.** Simulated kills, power cuts and disk failures leave each change whole or absent, keep
-  what was acknowledged, and bring back no withdrawn claim. `stet test --thorough` tries every single
-  fault of its sessions, some of which begin by recovering a used folder. Several faults at once
-  need `--for`. test/kill.py also kills the real program.
-- **P7.** Each byte of a sample segment, in each format, is changed in turn. Opening fails and
-  changes no file.
-- Each byte of some sample journals is given every other value, and that's damage, but for a zero
+`stet test --thorough --scripts` runs these tests.
+- The driver's replies agree with a simple model that scans a list, over random sessions with
+  reopenings, prefixes, suggestions and both formats.
+- Simulated kills, power cuts and disk failures leave each change whole or absent, keep what was
+  acknowledged, and bring back no withdrawn claim. The tests try nearly every single fault of their
+  sessions, some of which begin by recovering a used folder. Trying several faults at once needs
+  `--for`. test/kill.py also kills the real program.
+- When each byte of a sample segment, in each format, is changed in turn, opening fails and changes
+  no file.
+- When each byte of some sample journals is given every other value, that's damage, but for a zero
   in place of the last LF. Generated records that are torn at any byte are ignored.
 - A random session's checkpoint is refused wherever it's cut after its `S`. Each of a session's
-  earlier journals, put beside its last segments, is refused or opens just as R16 says.
+  earlier journals, put beside its last segments, is refused if they show that it's old, and
+  otherwise opens.
 - Generated records and segments read back as they were written, and after each step of a random
   session, opening the folder gives the state that's in memory.
 - An index keeps to its own folder if that's moved, and an earlier index's workers don't touch a
   folder that has been opened again.
-- However three drivers overlap, each is turned away or has all of its work kept. A second is `busy` by
-  any path, and the folder is free after a kill.
+- However three drivers overlap, each is turned away or has all of its work kept. A second is `busy`
+  by any path, and the folder is free after a kill.
 - A merge whose file is changed, cut, lengthened, removed or replaced is dropped, and its inputs stay.
 - On a sound disk, every merge that isn't dropped ends, while three indexes run side by side and
   workers start and stop at random. It also ends if a panic has stopped its worker.
-- Whichever flush fails, standard error has only `storage`, or nothing if the driver goes on
-  (test/flush.py, which needs `strace`). A development build also logs the disk calls that failed.
+- Whichever flush fails, standard error has only `storage`, or nothing if the driver goes on. That's
+  test/flush.py, which needs `strace`. A development build also logs the disk calls that failed.
 - A small commit or merge costs about as much in a large index as in a small one (test/growth.py).
-- Reading operations and queries, writing replies, the order of refusals, and the limits.
+- Operations and queries are read, and replies are written, as SPEC.md says, with its order of
+  refusals and its limits.
